@@ -1,0 +1,71 @@
+// Handles one connection: it passes each line to the lobby, and sends what the lobby has for it.
+import net
+import shared_state
+import tasks
+import server/listener
+import ./command
+import ./lobby { ClientId, Shared }
+
+const max_line_size = 256
+
+pub const options: listener.Options = listener.Options {
+  max_connections: lobby.max_clients,
+  files_per_connection: 0,
+  memory_per_connection: 160 << 10,  // a full outbox, and another that's being sent
+  shutdown_timeout: 4s,
+  limits: tasks.Limits { cpu: :per_slice(10s), memory: 4 << 20 },
+}
+
+// However the connection ends, even in a panic, its Session is dropped, and that runs the cleanup.
+unique type Session { id: ClientId } cleanup disconnect(id)
+
+fn disconnect(id: ClientId) {
+  shared_state.change(Shared, (state, _) => state.disconnect(id))
+}
+
+pub fn handle_connection(edit connection: listener.Connection) {
+  connection.send("A TURN IN THE WIND\nWhat is your name?\n")
+  connection.mark_idle()
+
+  // A bad first line closes the connection, since the client may be speaking some other protocol.
+  name = command.parse_name(connection.read_line(max_line_size).utf8_lossy().trim())
+    else return connection.send("A name is 1 to {command.max_name_size} letters or digits.\n")
+  session = Session { id: shared_state.change(Shared, (state, tx) => state.arrive(edit tx, name)) }
+
+  connection.idle_timeout = 1h  // A player may be waiting for friends.
+  connection.read_timeout = 1m
+  loop {
+    outbox = shared_state.change(Shared, (state, _) => state.take_outbox(session.id))
+    connection.send(outbox.text)
+    if outbox.is_last { return }
+
+    connection.mark_idle()
+    line = connection.read_line_or(
+      max_line_size,
+      lobby.output_key(session.id),
+      () => shared_state.read(Shared, state => state.has_output(session.id)),
+    ) else continue
+    handle_line(session.id, line.utf8_lossy())
+  }
+}
+
+fn handle_line(id: ClientId, line: Str) {
+  if line.is_blank() { return }
+  request = command.parse(line) else return tell(id, "That isn't a command.")
+  shared_state.change(Shared, (state, tx) => state.run(edit tx, id, request))
+}
+
+fn tell(id: ClientId, text: Str) {
+  shared_state.change(Shared, (state, tx) => state.tell(edit tx, id, text))
+}
+
+// The listener calls this whenever a connection ends, unless handle_connection returned normally.
+pub fn send_goodbye(socket: net.Conn, reason: listener.EndReason) {
+  match reason {
+    :full => _ = Net.write(socket, "The server is full.\n")
+    :draining => _ = Net.write(socket, "The server is shutting down.\n")
+    :idle => _ = Net.write(socket, "You were silent for too long.\n")
+    :too_long => _ = Net.write(socket, "That line is too long.\n")
+    :stopped(_) | :closed | :aborted => {}
+  }
+}

@@ -109,3 +109,110 @@ pub fn Huddle.creep(edit self, toward: Direction) {
 
   @drift = @drift.step(toward)
 }
+
+// The cells that a bird passes through, from where it stands to where it stops.
+pub type Route = List<Cell> where it.size > 0
+
+pub type Blocked = would_split | no_way_through
+
+// A bird steps to an empty cell next to it, with exactly one of the `others` beside the way. With
+// two, the gap is too narrow, and with none it would lose touch with the huddle.
+spec fn is_slide(others: [Cell], from: Cell, to: Cell) -> Bool {
+  are_neighbors(from, to)
+    and not others.has(to)
+    and not is_too_narrow(others, from, to)
+    and any other in others { is_beside(other, from, to) }
+}
+
+spec fn is_too_narrow(others: [Cell], from: Cell, to: Cell) -> Bool {
+  any left in others {
+    any right in others {
+      left != right and is_beside(left, from, to) and is_beside(right, from, to)
+    }
+  }
+}
+
+spec fn is_beside(cell: Cell, from: Cell, to: Cell) -> Bool {
+  are_neighbors(cell, from) and are_neighbors(cell, to)
+}
+
+// The route starts at the bird, and each of its steps is a slide past the other birds.
+pub spec fn is_walk(cells: [Cell], bird: BirdId, route: [Cell]) -> Bool {
+  bird < cells.size
+    and route.size > 0
+    and route[0] == cells[bird]
+    and every i in 1..route.size { is_slide(cells.without(bird), route[i - 1], route[i]) }
+}
+
+fn can_slide(others: [Cell], from: Cell, direction: Direction) -> Bool {
+  claim result == is_slide(others, from, from.step(direction))
+
+  has_left = others.has(from.step(direction.turned(-1)))
+  has_right = others.has(from.step(direction.turned(1)))
+  has_left != has_right and not others.has(from.step(direction))
+}
+
+fn Huddle.others(self, bird: BirdId) -> List<Cell> {
+  claim result == @cells.without(bird)
+
+  @cells[..bird] + @cells[bird + 1..]
+}
+
+// Returns a shortest route to each cell that the bird can slide to, including its own.
+fn Huddle.explore(self, bird: BirdId) -> List<Route> {
+  claim every route in result { is_walk(@cells, bird, route) }
+
+  others = @others(bird)
+  var routes: List<Route> = [[@cells[bird]]], explored = 0
+  while explored < routes.size {
+    route = copy routes[explored]
+    for direction in Direction.all {
+      next = end_of(route).step(direction)
+      if can_slide(others, end_of(route), direction)
+          and routes.all(known => end_of(known) != next) {
+        routes.push(route + [next])
+      }
+    }
+
+    explored += 1
+  }
+
+  routes
+}
+
+fn end_of(route: Route) -> Cell { route[route.size - 1] }
+
+// The others have to stay in one piece while the bird is on its way, and not just afterward.
+pub fn Huddle.can_spare(self, bird: BirdId) -> Bool {
+  claim result == is_one_piece(@cells.without(bird))
+
+  holds_together(@others(bird))
+}
+
+// Returns the cells that the bird can shuffle to, in the rim's order.
+pub fn Huddle.destinations(self, bird: BirdId) -> List<Cell> {
+  if not @can_spare(bird) { return [] }
+  routes = @explore(bird)
+  @rim().filter(cell => routes.any(route => end_of(route) == cell))
+}
+
+// Walks a bird any distance around the outside, and returns the way that it went.
+pub fn Huddle.shuffle(edit self, bird: BirdId, to: Cell) -> Route fails Blocked {
+  claim if fails { identical(self, old self) }
+  claim if succeeds {
+    @cells == (old @cells).with_item_at(bird, to) and @drift == old @drift
+  }
+
+  claim if succeeds {
+    is_walk(old @cells, bird, result) and result[result.size - 1] == to
+  }
+
+  claim if succeeds { is_one_piece((old @cells).without(bird)) }
+
+  if not @can_spare(bird) { fail Blocked.would_split }
+  if @cells.has(to) or not @rim().has(to) { fail Blocked.no_way_through }
+  routes = @explore(bird)
+  route = routes.first_where(each => end_of(each) == to) else fail Blocked.no_way_through
+  @cells[bird] = to
+  route
+}

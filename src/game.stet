@@ -1,0 +1,253 @@
+// One game: whose turn it is, what a turn may do, and what the wind does after each round.
+import random
+import ./hex { Cell, are_neighbors }
+import ./huddle { BirdId, Huddle, bird_count }
+import ./weather { Wind, heat_loss, round_count }
+
+// Two, three or four players can share both the birds and the first turns equally.
+pub const min_players = 2
+pub const max_players = 4
+pub const average_warmth = 55
+const max_warmth_shift = 12
+
+pub type PlayerCount = Int where min_players <= it <= max_players
+pub type Seat = Int where 0 <= it < max_players
+
+// A bird has its egg for as long as it has any warmth.
+data Bird { owner: Seat, warmth: Size, turns_in_the_wind: Size = 0 }
+
+// The owner of `asker` wants it to change places with `asked`.
+pub data Offer { asker: BirdId, asked: BirdId }
+
+// `round` counts from 0, and `turn` is how many players have had their turn in it.
+pub type Game {
+  player_count: PlayerCount,
+  huddle: Huddle,
+  birds: List<Bird>,
+  winds: List<Wind>,
+  round: Size = 0,
+  turn: Size = 0,
+  offer: Offer? = none,
+}
+  claim @birds.size == bird_count and @winds.size == round_count
+  claim @round <= round_count and @turn < @player_count
+
+// To agree to an offer, the other owner asks for the same swap from their own side.
+pub type Action =
+  | shuffle(bird: BirdId, to: Cell)
+  | swap(mine: BirdId, other: BirdId)
+  | decline
+  | pass
+
+pub type Refusal =
+  | game_over
+  | not_your_turn
+  | not_your_bird
+  | not_neighbors
+  | would_split
+  | no_way_through
+  | answer_first
+  | nothing_to_decline
+
+// What an action did. Everyone may be told this.
+pub type Deed =
+  | shuffled(bird: BirdId, steps: Int)
+  | asked(Offer)
+  | swapped(Offer)
+  | declined(Offer)
+  | passed
+
+// What the wind did at the end of a round. Everyone may be told this too.
+pub data Gust { wind: Wind, losses: List<Int>, lost_eggs: List<BirdId> }
+
+pub data Outcome { deed: Deed, gust: Gust? }
+
+// Seat 0 has the first few birds, seat 1 the next few, and so on. They all have the same warmth in
+// total, but it's shared out at random.
+pub fn deal(player_count: PlayerCount, edit rng: random.Rng) -> Game {
+  flock_size = bird_count / player_count
+  var birds = List<Bird>()
+  for owner in 0..player_count {
+    shifts = List.filled_by(flock_size, _ => rng.between(-max_warmth_shift, max_warmth_shift))
+    for at, shift in shifts {
+      birds.push(Bird { owner, warmth: average_warmth + shift - shifts[(at + 1) % flock_size] })
+    }
+  }
+
+  if birds.size != bird_count { panic("the birds divide equally") }
+  Game {
+    player_count,
+    huddle: first_huddle(player_count, edit rng),
+    birds,
+    winds: weather.storm(edit rng),
+  }
+}
+
+// Three birds start in the middle, with nine around them. The cells go to the players in turn, so
+// that nobody has two more in the middle than another.
+fn first_huddle(player_count: PlayerCount, edit rng: random.Rng) -> Huddle {
+  var middle = [(0, 0), (1, 0), (0, 1)]
+  var edge = [(0, -1), (1, -1), (2, -1), (2, 0), (1, 1), (0, 2), (-1, 2), (-1, 1), (-1, 0)]
+  rng.shuffle(edit middle)
+  rng.shuffle(edit edge)
+  places = middle[..] + edge[..]
+
+  first = rng.below(player_count)
+  var cells = List<Cell>()
+  for owner in 0..player_count {
+    for lap in 0..bird_count / player_count {
+      (column, row) = places[lap * player_count + (first + owner) % player_count]
+      cells.push(Cell { column, row })
+    }
+  }
+
+  Huddle.of(cells) else panic("the first huddle is in one piece")
+}
+
+pub fn Game.is_over(self) -> Bool { @round == round_count }
+
+// The player who has to act next. Each round begins one seat further on.
+pub fn Game.awaited(self) -> Seat {
+  if @offer is some(offer) { @birds[offer.asked].owner } else { (@round + @turn) % @player_count }
+}
+
+// What's done for a player who doesn't act in time. It never moves a bird.
+pub fn Game.default_action(self) -> Action {
+  if @offer is none { :pass } else { :decline }
+}
+
+// Every change to a game goes through here.
+pub fn Game.play(edit self, seat: Seat, action: Action) -> Outcome fails Refusal {
+  // An action that's refused changes nothing, and birds never change owners.
+  claim if fails { identical(self, old self) }
+  claim every bird in 0..bird_count { @birds[bird].owner == (old @birds)[bird].owner }
+
+  // A bird only changes its place in the huddle by its owner's choice.
+  claim every bird in 0..bird_count {
+    if @huddle.cells[bird] != (old @huddle).cells[bird] { is_chosen(old self, seat, action, bird) }
+  }
+
+  // An offer is only ever what the asker's owner has just asked for, so it can't outlast its
+  // answer.
+  claim if succeeds and @offer is some(offer) {
+    action == :swap(offer.asker, offer.asked)
+      and @birds[offer.asker].owner == seat
+      and are_neighbors(@huddle.cells[offer.asker], @huddle.cells[offer.asked])
+  }
+
+  // The player who is awaited can always move the game on without moving a bird.
+  claim if not (old self).is_over()
+      and seat == (old self).awaited()
+      and action == (old self).default_action() {
+    succeeds and @huddle.cells == (old @huddle).cells
+  }
+
+  // Warmth is lost only as a round ends, and then by where each bird stood and the round's wind.
+  claim if @round == old @round { @birds == old @birds }
+  claim every stood: Huddle {
+    if @round != old @round
+        and stood.cells == @huddle.cells
+        and stood.drift == (old @huddle).drift {
+      is_chilled(old @birds, @birds, stood, @winds[old @round])
+    }
+  }
+
+  if @is_over() { fail Refusal.game_over }
+  if seat != @awaited() { fail Refusal.not_your_turn }
+  deed = if @offer is some(offer) { @answer(offer, action) } else { @take_turn(seat, action) }
+  Outcome { deed, gust: if deed is :asked(_) { none } else { @end_turn() } }
+}
+
+// The bird's owner names it in this action, or else did so in the offer that this action accepts.
+spec fn is_chosen(game: Game, seat: Seat, action: Action, bird: Int) -> Bool {
+  is_own = 0 <= bird < game.birds.size and game.birds[bird].owner == seat
+  match action {
+    :shuffle(moved, _) => is_own and bird == moved
+    :swap(mine, other) => (is_own and (bird == mine or bird == other))
+      or (bird == other and game.offer == Offer { asker: other, asked: mine })
+    :decline | :pass => false
+  }
+}
+
+spec fn is_chilled(before: [Bird], after: [Bird], stood: Huddle, wind: Wind) -> Bool {
+  before.size == bird_count and after.size == bird_count and every bird in 0..bird_count {
+    after[bird].warmth == max(before[bird].warmth - heat_loss(stood, stood.cells[bird], wind), 0)
+  }
+}
+
+fn Game.take_turn(edit self, seat: Seat, action: Action) -> Deed fails Refusal {
+  match action {
+    :shuffle(bird, to) => {
+      if @birds[bird].owner != seat { fail Refusal.not_your_bird }
+      route = @huddle.shuffle(bird, to) catch blocked {
+        fail match blocked {
+          :would_split => Refusal.would_split
+          :no_way_through => Refusal.no_way_through
+        }
+      }
+
+      :shuffled(bird, route.size - 1)
+    }
+    :swap(mine, other) => {
+      if @birds[mine].owner != seat { fail Refusal.not_your_bird }
+      if not @huddle.cells[mine].touches(@huddle.cells[other]) { fail Refusal.not_neighbors }
+      offer = Offer { asker: mine, asked: other }
+      if @birds[other].owner == seat {
+        @huddle.swap(mine, other)
+        return :swapped(offer)
+      }
+
+      @offer = offer
+      :asked(offer)
+    }
+    :decline => fail Refusal.nothing_to_decline
+    :pass => :passed
+  }
+}
+
+fn Game.answer(edit self, offer: Offer, action: Action) -> Deed fails Refusal {
+  is_accepted = action == :swap(offer.asked, offer.asker)
+  if not is_accepted and action is not :decline { fail Refusal.answer_first }
+  @offer = none
+  if not is_accepted { return :declined(offer) }
+  @huddle.swap(offer.asker, offer.asked)
+  :swapped(offer)
+}
+
+// After a round's last turn, the wind blows, and then the huddle creeps downwind.
+fn Game.end_turn(edit self) -> Gust? {
+  require not @is_over()
+
+  if @turn + 1 < @player_count {
+    @turn += 1
+    return none
+  }
+
+  wind = @winds[@round]
+  gust = blow(edit @birds, @huddle, wind)
+  @huddle.creep(wind.from.opposite())
+  @turn = 0
+  @round += 1
+  gust
+}
+
+fn blow(edit birds: List<Bird>, stood: Huddle, wind: Wind) -> Gust {
+  require birds.size == bird_count
+  claim is_chilled(old birds, birds, stood, wind)
+  claim every id in 0..bird_count { birds[id].owner == (old birds)[id].owner }
+
+  losses = stood.cells.map(cell => heat_loss(stood, cell, wind))
+  var lost_eggs = List<BirdId>()
+  for id in 0..bird_count {
+    edit bird = birds[id]
+    if bird.warmth == 0 { continue }
+    bird.warmth = max(bird.warmth - losses[id], 0)
+    if bird.warmth == 0 {
+      lost_eggs.push(id)
+    } else if weather.is_in_the_wind(stood, stood.cells[id], wind.from) {
+      bird.turns_in_the_wind += 1
+    }
+  }
+
+  Gust { wind, losses, lost_eggs }
+}

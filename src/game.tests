@@ -1,0 +1,88 @@
+import random
+import ./drawings { block, drawn, marked }
+
+// Three players in a steady west gale. Each has one row of the block: birds 0 to 3, 4 to 7 or 8
+// to 11.
+fn three_rows(warmth: Size = 50) -> Game {
+  Game {
+    player_count: 3,
+    huddle: drawn(block),
+    birds: List.filled_by(bird_count, id => Bird { owner: id / 4, warmth }),
+    winds: List.filled(round_count, Wind { from: :west, strength: :gale }),
+  }
+}
+
+fn Game.wait_out_turn(edit self) -> Outcome { @play(@awaited(), @default_action()) }
+
+test "everyone is dealt as many birds, and as much warmth" (player_count: PlayerCount, seed: u32) {
+  var rng = random.new(seed)
+  game = deal(player_count, edit rng)
+  for seat in 0..player_count {
+    flock = game.birds.filter(bird => bird.owner == seat)
+    expect flock.size * player_count == bird_count
+    expect flock.sum(bird => bird.warmth) == flock.size * average_warmth
+    expect flock.all(bird => bird.warmth > 20)
+  }
+}
+
+test "each round begins one seat further on, and twelve rounds end the game" {
+  var game = three_rows(), order = List<Int>()
+  while not game.is_over() {
+    order.push(game.awaited())
+    _ = game.wait_out_turn()
+  }
+
+  expect order.size == 36 and order[..10] == [0, 1, 2, 1, 2, 0, 2, 0, 1, 0]
+  expect game.play(0, :pass) fails :game_over
+}
+
+test "a player moves only their own birds, and only in their turn" {
+  var game = three_rows()
+  lee = marked(block, '4')
+  expect game.play(1, :shuffle(4, lee)) fails :not_your_turn
+  expect game.play(0, :shuffle(4, lee)) fails :not_your_bird
+  expect game.play(0, :swap(4, 0)) fails :not_your_bird
+  expect game.play(0, :swap(0, each(0, 2, 5))) fails :not_neighbors
+  expect game.play(0, :decline) fails :nothing_to_decline
+  expect game.play(0, :shuffle(0, lee)).deed == :shuffled(0, 7)
+  expect game.huddle.cells[0] == lee and game.awaited() == 1
+}
+
+test "a swap waits for the other owner to name the same two birds" {
+  var game = three_rows()
+  expect game.play(0, :swap(1, 5)).deed == :asked(Offer { asker: 1, asked: 5 })
+  expect game.play(each(0, 2), :swap(5, 1)) fails :not_your_turn
+  expect game.play(1, each(Action.swap(5, 2), :swap(4, 1), :swap(1, 5), :pass)) fails :answer_first
+  expect game.huddle == drawn(block)
+
+  expect game.play(1, :swap(5, 1)).deed is :swapped(_)
+  expect game.huddle.cells[1] == marked(block, 'f') and game.huddle.cells[5] == marked(block, 'b')
+  expect game.turn == 1  // Answering didn't use up seat 1's own turn.
+}
+
+test "a refused swap uses up the turn" {
+  var game = three_rows()
+  _ = game.play(0, :swap(1, 5))
+  expect game.wait_out_turn().deed is :declined(_)
+  expect game.huddle == drawn(block) and game.turn == 1 and game.offer is none
+}
+
+test "two birds of one owner swap at once" {
+  var game = three_rows()
+  expect game.play(0, :swap(0, 1)).deed is :swapped(_)
+  expect game.huddle.cells[0] == marked(block, 'b') and game.awaited() == 1
+}
+
+test "the wind takes warmth and eggs, and then the huddle creeps downwind" {
+  var game = three_rows(warmth: 9)
+  expect game.wait_out_turn().gust is none and game.wait_out_turn().gust is none
+  expect game.wait_out_turn().gust?.lost_eggs == [0, 8]
+  expect game.birds.map(bird => bird.warmth) == [0, 5, 5, 4, 1, 7, 9, 7, 0, 5, 5, 3]
+  expect game.birds.map(bird => bird.turns_in_the_wind) == [0, 0, 0, 0, 1, 0, 0, 0, 0, 0, 0, 0]
+  expect game.huddle.drift == Cell { column: 1, row: 0 }
+
+  // An egg is only lost once, and its bird can still move.
+  _ = game.play(1, :pass)
+  _ = game.play(2, :pass)
+  expect game.play(0, :shuffle(0, marked(block, '4'))).gust?.lost_eggs == [1, 3, 4, 11]
+}

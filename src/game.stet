@@ -2,6 +2,7 @@
 import random
 import ./hex { Cell, are_neighbors }
 import ./huddle { BirdId, Huddle, bird_count }
+import ./view { SeenBird, View }
 import ./weather { Wind, heat_loss, round_count }
 
 // Two, three or four players can share both the birds and the first turns equally.
@@ -114,6 +115,57 @@ pub fn Game.awaited(self) -> Seat {
 // What's done for a player who doesn't act in time. It never moves a bird.
 pub fn Game.default_action(self) -> Action {
   if @offer is none { :pass } else { :decline }
+}
+
+// The only way for another module to read any warmth.
+pub fn Game.view(self, seat: Seat) -> View {
+  claim result.birds.size == bird_count
+  claim every id, bird in @birds {
+    result.birds[id].warmth == if bird.owner == seat { some(bird.warmth) } else { none }
+  }
+
+  View {
+    seat,
+    player_count: @player_count,
+    huddle: @huddle,
+    birds: @birds.map(bird => bird.seen_by(seat)),
+    round: @round,
+    forecast: copy @winds[@round..min(@round + 2, round_count)],
+    offer: @offer,
+  }
+}
+
+fn Bird.seen_by(self, seat: Seat) -> SeenBird {
+  SeenBird {
+    owner: @owner,
+    has_egg: @warmth > 0,
+    turns_in_the_wind: @turns_in_the_wind,
+    warmth: if @owner == seat { @warmth } else { none },
+  }
+}
+
+// If two games differ only in how warm other players' birds are, a player can't tell them apart.
+pub proof fn warmth_is_hidden(a: Game, b: Game, seat: Seat) {
+  require differ_only_in_secrets(a, b, seat)
+
+  claim a.view(seat) == b.view(seat) and a.awaited() == b.awaited()
+}
+
+// Whether a bird still has its egg is no secret.
+spec fn differ_only_in_secrets(a: Game, b: Game, seat: Seat) -> Bool {
+  a.player_count == b.player_count
+    and a.huddle == b.huddle
+    and a.winds == b.winds
+    and a.round == b.round
+    and a.turn == b.turn
+    and a.offer == b.offer
+    and every id in 0..bird_count {
+      (one, other) = (a.birds[id], b.birds[id])
+      one.owner == other.owner
+        and one.turns_in_the_wind == other.turns_in_the_wind
+        and (one.warmth > 0) == (other.warmth > 0)
+        and (one.owner != seat or one.warmth == other.warmth)
+    }
 }
 
 // Every change to a game goes through here.

@@ -86,3 +86,38 @@ test "the wind takes warmth and eggs, and then the huddle creeps downwind" {
   _ = game.play(2, :pass)
   expect game.play(0, :shuffle(0, marked(block, '4'))).gust?.lost_eggs == [1, 3, 4, 11]
 }
+
+test "a player sees their own warmth, everyone's eggs, and two rounds of wind" {
+  var game = three_rows()
+  game.birds[0].warmth = 0
+  seen = game.view(1)
+  expect seen.birds.filter_map(bird => bird.warmth) == [50, 50, 50, 50]
+  expect seen.flock(1) == [4, 5, 6, 7] and seen.birds[4].warmth == 50
+  expect not seen.birds[0].has_egg and seen.birds[1].has_egg
+  expect seen.forecast.size == 2
+}
+
+test "no answer to any action gives away another player's warmth" (seed: u32) {
+  var rng = random.new(seed), one = three_rows(warmth: 300), other = three_rows(warmth: 300)
+  for id in 4..bird_count { other.birds[id].warmth += rng.below(100) }
+
+  for _ in 0..100 {
+    seat = one.awaited()
+    bird = rng.choice(one.view(seat).flock(seat)) else panic("a player has birds")
+    action: Action = match (rng.below(3), one.offer) {
+      (0, _) => :shuffle(bird, rng.choice(one.huddle.rim()) else panic("a huddle has a rim"))
+      (1, none) => :swap(bird, rng.below(bird_count))
+      (1, some(offer)) => :swap(offer.asked, offer.asker)
+      else => one.default_action()
+    }
+
+    expect one.answer_to(seat, action) == other.answer_to(seat, action)
+    expect one.view(0) == other.view(0)
+  }
+}
+
+type Answer = done(Outcome) | refused(Refusal)
+
+fn Game.answer_to(edit self, seat: Seat, action: Action) -> Answer {
+  Answer.done(@play(seat, action) catch refusal { return :refused(refusal) })
+}

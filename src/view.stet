@@ -1,0 +1,22 @@
+// What one player may know of a game. Screens, scores and bots work from this, and not from a Game.
+import ./game { Offer, PlayerCount, Seat }
+import ./huddle { BirdId, Huddle, bird_count }
+import ./weather { Wind }
+
+// `warmth` is none for another player's bird.
+pub data SeenBird { owner: Seat, has_egg: Bool, turns_in_the_wind: Size, warmth: Size? }
+
+// `forecast` has this round's wind and the next one's, as far as the storm lasts.
+pub data View {
+  seat: Seat,
+  player_count: PlayerCount,
+  huddle: Huddle,
+  birds: List<SeenBird>,
+  round: Size,
+  forecast: List<Wind>,
+  offer: Offer?,
+}
+
+pub fn View.flock(self, owner: Seat) -> List<BirdId> {
+  List.filled_by(bird_count, id => BirdId(id)).filter(id => @birds[id].owner == owner)
+}

@@ -1,0 +1,43 @@
+// Scores a game, from what everyone can see.
+import ./game { Seat }
+import ./view { SeenBird, View }
+
+pub const points_per_egg = 10
+pub const points_per_turn_in_the_wind = 2
+pub const eggs_to_thrive = 9
+
+pub data Score { eggs: Int, turns_in_the_wind: Int, bonus: Int, points: Int }
+
+pub fn egg_count(birds: [SeenBird]) -> Int { birds.count(bird => bird.has_egg) }
+
+pub fn is_thriving(birds: [SeenBird]) -> Bool { egg_count(birds) >= eggs_to_thrive }
+
+pub fn of(birds: [SeenBird], seat: Seat) -> Score {
+  // Each surviving egg is worth 10, whatever becomes of the colony.
+  claim result.points
+    == 10 * birds.count(bird => bird.owner == seat and bird.has_egg) + result.bonus
+
+  // There's no bonus unless nine eggs survive, and then each turn in the wind is worth 2.
+  claim result.bonus
+    == if birds.count(bird => bird.has_egg) < 9 {
+      0
+    } else {
+      2 * birds.sum(bird => if bird.owner == seat { bird.turns_in_the_wind } else { 0 })
+    }
+
+  // Helping the colony never costs points.
+  claim result.bonus >= 0
+
+  eggs = birds.count(bird => bird.owner == seat and bird.has_egg)
+  turns_in_the_wind = birds.sum(bird => if bird.owner == seat { bird.turns_in_the_wind } else { 0 })
+  bonus = if is_thriving(birds) { points_per_turn_in_the_wind * turns_in_the_wind } else { 0 }
+  Score { eggs, turns_in_the_wind, bonus, points: points_per_egg * eggs + bonus }
+}
+
+// Returns the seats with the most points. Nobody wins with none.
+pub fn winners(seen: View) -> List<Seat> {
+  points = List.filled_by(seen.player_count, seat => of(seen.birds, seat).points)
+  List
+    .filled_by(seen.player_count, seat => Seat(seat))
+    .filter(seat => points[seat] > 0 and points[seat] == points.max())
+}

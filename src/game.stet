@@ -8,7 +8,10 @@ import ./weather { Wind, heat_loss, round_count }
 // Two, three or four players can share both the birds and the first turns equally.
 pub const min_players = 2
 pub const max_players = 4
-pub const average_warmth = 55
+
+// With this much, bots get nine eggs through about half of all storms, and idle players hardly
+// ever.
+pub const average_warmth = 65
 const max_warmth_shift = 12
 
 pub type PlayerCount = Int where min_players <= it <= max_players

@@ -3,7 +3,6 @@ import ./game { Seat }
 import ./view { SeenBird, View }
 
 pub const points_per_egg = 10
-pub const points_per_turn_in_the_wind = 2
 pub const eggs_to_thrive = 9
 
 pub data Score { eggs: Int, turns_in_the_wind: Int, bonus: Int, points: Int }
@@ -17,12 +16,12 @@ pub fn of(birds: [SeenBird], seat: Seat) -> Score {
   claim result.points
     == 10 * birds.count(bird => bird.owner == seat and bird.has_egg) + result.bonus
 
-  // There's no bonus unless nine eggs survive, and then each turn in the wind is worth 2.
+  // There's no bonus unless nine eggs survive, and then each turn in the wind is worth 1.
   claim result.bonus
     == if birds.count(bird => bird.has_egg) < 9 {
       0
     } else {
-      2 * birds.sum(bird => if bird.owner == seat { bird.turns_in_the_wind } else { 0 })
+      birds.sum(bird => if bird.owner == seat { bird.turns_in_the_wind } else { 0 })
     }
 
   // Helping the colony never costs points.
@@ -30,7 +29,7 @@ pub fn of(birds: [SeenBird], seat: Seat) -> Score {
 
   eggs = birds.count(bird => bird.owner == seat and bird.has_egg)
   turns_in_the_wind = birds.sum(bird => if bird.owner == seat { bird.turns_in_the_wind } else { 0 })
-  bonus = if is_thriving(birds) { points_per_turn_in_the_wind * turns_in_the_wind } else { 0 }
+  bonus = if is_thriving(birds) { turns_in_the_wind } else { 0 }
   Score { eggs, turns_in_the_wind, bonus, points: points_per_egg * eggs + bonus }
 }
 

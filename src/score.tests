@@ -1,12 +1,12 @@
 import ./drawings { block, drawn }
 
 // Two players with six birds each, of which the first few have their eggs. Each bird of seat 1 has
-// taken one turn in the wind.
+// taken two turns in the wind.
 fn ending(first_eggs: Int, second_eggs: Int) -> View {
   birds = List.filled_by(12, id => SeenBird {
     owner: id / 6,
     has_egg: id % 6 < if id < 6 { first_eggs } else { second_eggs },
-    turns_in_the_wind: id / 6,
+    turns_in_the_wind: 2 * (id / 6),
     warmth: none,
   })
 
@@ -23,7 +23,8 @@ fn ending(first_eggs: Int, second_eggs: Int) -> View {
 
 test "with nine eggs the colony thrives, and turns in the wind can win the game" {
   expect of(ending(5, 4).birds, 0) == Score { eggs: 5, turns_in_the_wind: 0, bonus: 0, points: 50 }
-  expect of(ending(5, 4).birds, 1) == Score { eggs: 4, turns_in_the_wind: 6, bonus: 12, points: 52 }
+  expect of(ending(5, 4).birds, 1)
+    == Score { eggs: 4, turns_in_the_wind: 12, bonus: 12, points: 52 }
   expect winners(ending(5, 4)) == [1]
 }
 

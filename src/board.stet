@@ -1,0 +1,148 @@
+// Draws the huddle for one player, with the names that they use in commands.
+import ./game { Seat }
+import ./hex { Cell, Direction }
+import ./huddle { BirdId, bird_count }
+import ./view { View }
+import ./weather { Wind, heat_loss, round_count }
+
+const half_cell_width = 3
+
+pub fn letter(seat: Seat) -> Str { ["A", "B", "C", "D"][seat] }
+
+// A bird is named by its owner's letter and its number in their flock, as in B2.
+pub fn bird_name(seen: View, bird: BirdId) -> Text {
+  owner = seen.birds[bird].owner
+  "{letter(owner)}{seen.birds[..bird + 1].count(each => each.owner == owner)}"
+}
+
+pub fn find_bird(seen: View, name: Str) -> BirdId? {
+  for bird in 0..bird_count {
+    if bird_name(seen, bird).equals_no_case_ascii(name) { return bird }
+  }
+
+  none
+}
+
+// The spots around the outside are numbered from 1.
+pub fn find_spot(seen: View, number: Int) -> Cell? {
+  if number < 1 { none } else { seen.huddle.rim().get(number - 1) }
+}
+
+pub fn wind_name(wind: Wind) -> Text { "a {wind.strength.name} from the {wind.from.title}" }
+
+// Shows a game that isn't over. `names` has the player in each seat.
+pub fn show(seen: View, names: [Text]) -> Text {
+  wind = seen.forecast[0]
+  outlook = if seen.forecast.get(1) is some(next) { wind_name(next) } else { "calm" }
+  var lines: List<Text> = [
+    "",
+    "Round {seen.round + 1} of {round_count}: {wind_name(wind)}. Next: {outlook}.",
+    "",
+  ]
+  lines += map_lines(seen, wind)
+  lines += ["", "  Warmth, and the loss that's coming:"]
+  for seat, name in names { lines.push(flock_line(seen, Seat(seat), name)) }
+
+  lines.join("\n")
+}
+
+// One thing to draw, and where.
+data Mark { cell: Cell, text: Text }
+
+// In half cells from the west.
+fn across(cell: Cell) -> Int { 2 * cell.column + cell.row }
+
+fn map_lines(seen: View, wind: Wind) -> List<Text> {
+  var marks = List<Mark>()
+  for bird, cell in seen.huddle.cells {
+    name = bird_name(seen, BirdId(bird))
+    body = if seen.birds[bird].has_egg { "[{name}]" } else { "({name.lower_ascii()})" }
+    marks.push(Mark { cell, text: body + ice_mark(seen, cell) })
+  }
+
+  rim = seen.huddle.rim()
+  for at, cell in rim {
+    marks.push(Mark { cell, text: "{at + 1}".pad_start(3) + ice_mark(seen, cell) })
+  }
+
+  // Where there's room, an arrow points through a spot at the bird that the wind is hitting.
+  for cell in rim {
+    upwind = cell.step(wind.from)
+    is_free = marks.all(mark => mark.cell != upwind)
+    if is_free and seen.huddle.cells.has(cell.step(wind.from.opposite())) {
+      marks.push(Mark { cell: upwind, text: arrow(wind.from) })
+    }
+  }
+
+  lay_out(marks)
+}
+
+table arrow(from: Direction) -> Str {
+  :east      => " <--"
+  :southeast => " ^\\"
+  :southwest => " /^"
+  :west      => " -->"
+  :northwest => " \\v"
+  :northeast => " v/"
+}
+
+fn ice_mark(seen: View, cell: Cell) -> Str {
+  if weather.is_bare_ice(seen.huddle, cell) { "~" } else { "" }
+}
+
+fn lay_out(marks: [Mark]) -> List<Text> {
+  west_edge = marks.map(mark => across(mark.cell)).min() else panic("a huddle has birds")
+  in_order = marks.sorted_by(mark => (mark.cell.row, mark.cell.column))
+  var lines = List<Text>()
+  for row in in_order.chunks_by(mark => mark.cell.row) {
+    var line = ""
+    for mark in row {
+      line = line.pad_end(1 + half_cell_width * (across(mark.cell) - west_edge)) + mark.text
+    }
+
+    lines.push(line)
+  }
+
+  lines
+}
+
+fn flock_line(seen: View, seat: Seat, name: Str) -> Text {
+  entries = seen.flock(seat).map(bird => bird_entry(seen, bird).pad_end(10))
+  "  {entries.join("")} {name}{if seat == seen.seat { " (you)" } else { "" }}"
+}
+
+fn bird_entry(seen: View, bird: BirdId) -> Text {
+  name = bird_name(seen, bird)
+  if not seen.birds[bird].has_egg { return "{name} no egg" }
+  warmth = seen.birds[bird].warmth.map(amount => "{amount}") else "??"
+  "{name} {warmth.pad_start(2)}-{coming_loss(seen, bird)}"
+}
+
+fn coming_loss(seen: View, bird: BirdId) -> Int {
+  heat_loss(seen.huddle, seen.huddle.cells[bird], seen.forecast[0])
+}
+
+// Lists where a bird could shuffle to, with what it would lose there, from the warmest spot down.
+pub fn moves(seen: View, bird: BirdId) -> Text {
+  name = bird_name(seen, bird)
+  if not seen.huddle.can_spare(bird) { return "{name} can't shuffle: the huddle would split." }
+  destinations = seen.huddle.destinations(bird)
+  if destinations.is_empty() { return "{name} can't shuffle: it's hemmed in." }
+
+  var spots = List<(Int, Int)>()
+  for at, cell in seen.huddle.rim() {
+    if not destinations.has(cell) { continue }
+    var after = seen.huddle
+    _ = after.shuffle(bird, cell) catch _ { panic("a bird can reach its destinations") }
+    spots.push((heat_loss(after, cell, seen.forecast[0]), at + 1))
+  }
+
+  spots.sort()
+  var text = "{name} loses {coming_loss(seen, bird)} where it stands. It would lose"
+  for equals in spots.chunks_by(spot => spot.0) {
+    loss = "{equals[0].0}".pad_start(4)
+    text.add("\n{loss} at spot {equals.map(spot => "{spot.1}").join(" or ")}")
+  }
+
+  text
+}

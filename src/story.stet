@@ -1,0 +1,88 @@
+// Puts what happens in a game into words. `names` has the player in each seat.
+import ./board { bird_name }
+import ./game { Deed, Gust, Offer, Refusal, Seat }
+import ./huddle { BirdId, bird_count }
+import ./score
+import ./view { View }
+
+pub fn deed(seen: View, names: [Text], actor: Seat, done: Deed) -> Text {
+  name = names[actor]
+  match done {
+    :shuffled(bird, steps) => "{name} shuffles {bird_name(seen, bird)} {steps.with_noun("step", "steps")} around the outside."
+    :asked(offer) =>
+      "{name} asks {names[seen.birds[offer.asked].owner]} to swap {pair(seen, offer)}."
+    :swapped(offer) if seen.birds[offer.asker].owner == actor => "{name} swaps {pair(seen, offer)}."
+    :swapped(offer) => "{name} agrees, and {pair(seen, offer)} change places."
+    :declined(_) => "{name} refuses."
+    :passed => "{name} stands still."
+  }
+}
+
+fn pair(seen: View, offer: Offer) -> Text {
+  "{bird_name(seen, offer.asker)} and {bird_name(seen, offer.asked)}"
+}
+
+pub fn gust(seen: View, names: [Text], blown: Gust) -> Text {
+  wind = blown.wind
+  var text = "\nThe {wind.strength.name} blows, and the huddle creeps {wind.from.opposite().title}. Warmth lost:\n "
+  for bird, loss in blown.losses {
+    had_egg = seen.birds[bird].has_egg or blown.lost_eggs.has(BirdId(bird))
+    if had_egg { text.add(" {bird_name(seen, BirdId(bird))}-{loss}") }
+  }
+
+  for bird in blown.lost_eggs {
+    text.add(
+      "\n{bird_name(seen, bird)} has no warmth left, and {names[seen.birds[bird].owner]} loses an egg."
+    )
+  }
+
+  text
+}
+
+// Tells the player who is awaited what they can do.
+pub fn prompt(seen: View) -> Text {
+  offer = seen.offer
+    else return "Your turn: move BIRD SPOT, swap BIRD BIRD, or pass. For ideas: moves BIRD"
+  (mine, other) = (bird_name(seen, offer.asked), bird_name(seen, offer.asker))
+  "{other} asks for {mine}'s place. To agree: swap {mine} {other}. To refuse: no"
+}
+
+pub table refusal(reason: Refusal) -> Str {
+  :game_over          => "The game is over."
+  :not_your_turn      => "It isn't your turn."
+  :not_your_bird      => "That isn't your bird. Name your own first."
+  :not_neighbors      => "Those two aren't neighbors."
+  :would_split        => "That bird can't leave, or the huddle would split."
+  :no_way_through     => "That bird can't get there: the gaps are too narrow, or it would lose touch."
+  :answer_first       => "You've been asked to swap. Agree to that swap, or say no."
+  :nothing_to_decline => "Nobody is asking you to swap."
+}
+
+// The points as they would be if the storm ended now.
+pub fn standings(seen: View, names: [Text]) -> Text {
+  verdict = if score.is_thriving(seen.birds) { "enough" } else { "too few" }
+  var text = "The colony has {score.egg_count(seen.birds)} of its {bird_count} eggs: {verdict} for the bonus, which needs {score.eggs_to_thrive}."
+  text.add("\n  eggs  turns in the wind  bonus  points")
+  for seat, name in names {
+    scored = score.of(seen.birds, Seat(seat))
+    columns = [
+      (scored.eggs, 6),
+      (scored.turns_in_the_wind, 19),
+      (scored.bonus, 7),
+      (scored.points, 8),
+    ]
+    text.add("\n{columns.map(((number, width)) => "{number}".pad_start(width)).join("")}  {name}")
+  }
+
+  text
+}
+
+pub fn ending(seen: View, names: [Text]) -> Text {
+  verdict = match score.winners(seen).map(seat => copy names[seat]) {
+    [] => "Nobody wins."
+    [winner] => "{winner} wins."
+    several => "{several.join(" and ")} share the win."
+  }
+
+  "\nThe storm is over.\n{standings(seen, names)}\n{verdict}"
+}

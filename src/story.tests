@@ -1,0 +1,36 @@
+import ./views { bobs_view, names }
+import ./weather { Wind }
+
+test "a swap is told from the asking to the answer" {
+  offer = Offer { asker: 0, asked: 4 }
+  seen = View { ..bobs_view(), offer }
+  expect deed(seen, names, 0, :asked(offer)) == "ann asks bob to swap A1 and B1."
+  expect prompt(seen) == "A1 asks for B1's place. To agree: swap B1 A1. To refuse: no"
+  expect deed(seen, names, 1, :swapped(offer)) == "bob agrees, and A1 and B1 change places."
+  expect deed(seen, names, 1, :swapped(Offer { asker: 4, asked: 5 })) == "bob swaps B1 and B2."
+}
+
+test "a gust lists the losses of the birds that had eggs" {
+  wind = Wind { from: :west, strength: :gale }
+  blown = Gust { wind, losses: List.filled_by(12, bird => bird), lost_eggs: [1] }
+  expect gust(bobs_view(), names, blown) == """
+
+    The gale blows, and the huddle creeps east. Warmth lost:
+      A1-0 A2-1 A3-2 A4-3 B1-4 B2-5 B3-6 B4-7 C1-8 C2-9 C3-10 C4-11
+    A2 has no warmth left, and ann loses an egg.
+    """
+  expect not gust(bobs_view(), names, Gust { ..blown, lost_eggs: [] }).contains("A2")
+}
+
+test "the ending gives the points and the winners" {
+  expect ending(bobs_view(), names) == """
+
+    The storm is over.
+    The colony has 11 of its 12 eggs: enough for the bonus, which needs 9.
+      eggs  turns in the wind  bonus  points
+         3                  2      2      32  ann
+         4                  2      2      42  bob
+         4                  2      2      42  cy
+    bob and cy share the win.
+    """
+}

@@ -6,12 +6,23 @@ pub const max_name_size = 16
 pub type Name = Text
   where 1 <= it.size <= max_name_size, it.bytes.all(byte => byte is 'a'..='z' | '0'..='9')
 
-pub type Command = quit
+pub type Command = rooms | join(room: Name) | in_room(RoomCommand) | leave | quit
+
+pub type RoomCommand = say(message: Text)
 
 pub fn parse_name(word: Str) -> Name? { Name.of(word.lower_ascii()) }
 
 pub fn parse(line: Str) -> Command? {
+  // With a control character, a message could redraw another player's screen.
+  if line.chars.any(char => char.is_unsafe_to_print()) { return none }
+
+  (verb, rest) = line.trim().cut(' ')
+  if verb.equals_no_case_ascii("say") { return :in_room(:say((try rest).trim())) }
+
   match line.lower_ascii().words().list() {
+    ["rooms"] => :rooms
+    ["join", room] => :join(try parse_name(room))
+    ["leave"] => :leave
     ["quit"] => :quit
     else => none
   }

@@ -1,9 +1,12 @@
-// The state that all connections share: who is connected, and what each has yet to be sent.
+// The state that all connections share: the rooms, who is connected, and what each client has yet
+// to be sent.
 import shared_state { SharedState, Table, Tx, Visitor }
 import tasks
 import ./command { Command, Name }
+import ./room { Refused, Room }
 
 pub const max_clients = 1000
+const max_rooms_listed = 50
 const max_outbox_size = 64 << 10  // A client that falls further behind than this is disconnected.
 const output_added = tasks.Notify.new()
 
@@ -15,11 +18,18 @@ pub type ClientId = distinct Int
 // What a client has yet to be sent. If `is_last` is set, its connection ends after that.
 pub data Outbox { text: Text = "", is_last: Bool = false }
 
-data Client { name: Name, outbox: Outbox = Outbox {} }
+data Client { name: Name, room: Name? = none, outbox: Outbox = Outbox {} }
 
-pub type Lobby { clients: Table<ClientId, Client> = Table(), arrivals: Int = 0 }
+pub type Lobby {
+  clients: Table<ClientId, Client> = Table(),
+  rooms: Table<Name, Room> = Table(),
+  arrivals: Int = 0,
+}
 
-fn Lobby.visit_tables(edit self, edit visitor: Visitor) { @clients.visit(edit visitor) }
+fn Lobby.visit_tables(edit self, edit visitor: Visitor) {
+  @clients.visit(edit visitor)
+  @rooms.visit(edit visitor)
+}
 
 pub fn new() -> SharedState<Lobby> { shared_state.new(Lobby {}, Lobby.visit_tables) }
 
@@ -49,14 +59,65 @@ pub fn Lobby.arrive(edit self, edit tx: Tx, name: Name) -> ClientId {
   @arrivals += 1
   id = ClientId(@arrivals)
   @clients.put(id, Client { name })
-  @tell(edit tx, id, "Welcome, {name}.")
+  @tell(edit tx, id, "Welcome, {name}. To play, type: join ROOM, with any name for the room.")
   id
 }
 
-pub fn Lobby.disconnect(edit self, id: ClientId) { @clients.remove(id) }
-
-pub fn Lobby.run(edit self, edit tx: Tx, id: ClientId, request: Command) {
-  match request {
-    :quit => @dismiss(edit tx, id, "Goodbye.")
+pub fn Lobby.disconnect(edit self, edit tx: Tx, id: ClientId) {
+  if @clients.get(id)?.room is some(name) {
+    @change_room(edit tx, name, (edit room) => room.leave(id))
   }
+
+  @clients.remove(id)
+}
+
+pub fn Lobby.run(edit self, edit tx: Tx, id: ClientId, request: Command) fails Refused {
+  match request {
+    :rooms => @tell(edit tx, id, @room_list())
+    :join(name) => @join(edit tx, id, name)
+    :in_room(order) => @change_room(edit tx, @room_of(id), (edit room) => room.run(id, order))
+    :leave => {
+      @leave(edit tx, id)
+      @tell(edit tx, id, "You left the room.")
+    }
+    :quit => {
+      if @clients.at(id).room is not none { @leave(edit tx, id) }
+      @dismiss(edit tx, id, "Goodbye.")
+    }
+  }
+}
+
+fn Lobby.room_of(self, id: ClientId) -> Name fails Refused {
+  @clients.at(id).room else fail Refused { reason: "You aren't in a room. Type: join ROOM" }
+}
+
+// Every change to a room goes through here, so that its players hear of it.
+fn Lobby.change_room<E>(edit self, edit tx: Tx, name: Name, change: fn(edit Room) fails E) {
+  edit room = @rooms.at_to_edit(name)
+  change(edit room)
+  notices = room.take_notices()
+  if room.is_finished() { @rooms.remove(name) }
+  for notice in notices { @tell(edit tx, notice.to, notice.text) }
+}
+
+fn Lobby.join(edit self, edit tx: Tx, id: ClientId, name: Name) fails Refused {
+  if @clients.at(id).room is not none { fail Refused { reason: "Leave this room first." } }
+  if not @rooms.has(name) { @rooms.put(name, Room()) }
+  player_name = @clients.at(id).name
+  @change_room(edit tx, name, (edit room) => room.join(id, player_name))
+  @clients.at_to_edit(id).room = name
+}
+
+fn Lobby.leave(edit self, edit tx: Tx, id: ClientId) fails Refused {
+  @change_room(edit tx, @room_of(id), (edit room) => room.leave(id))
+  @clients.at_to_edit(id).room = none
+}
+
+fn Lobby.room_list(self) -> Text {
+  if @rooms.is_empty() { return "There are no rooms. To make one, type: join ROOM" }
+  names = @rooms.keys().sorted()
+  var lines =
+    names.first_items(max_rooms_listed).map(name => "  {name}: {@rooms.at(name).summary()}")
+  if names.size > max_rooms_listed { lines.push("  and {names.size - max_rooms_listed} more") }
+  lines.join("\n")
 }

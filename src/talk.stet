@@ -20,7 +20,7 @@ pub const options: listener.Options = listener.Options {
 unique type Session { id: ClientId } cleanup disconnect(id)
 
 fn disconnect(id: ClientId) {
-  shared_state.change(Shared, (state, _) => state.disconnect(id))
+  shared_state.change(Shared, (state, tx) => state.disconnect(edit tx, id))
 }
 
 pub fn handle_connection(edit connection: listener.Connection) {
@@ -52,7 +52,9 @@ pub fn handle_connection(edit connection: listener.Connection) {
 fn handle_line(id: ClientId, line: Str) {
   if line.is_blank() { return }
   request = command.parse(line) else return tell(id, "That isn't a command.")
-  shared_state.change(Shared, (state, tx) => state.run(edit tx, id, request))
+  shared_state.change(Shared, (state, tx) => state.run(edit tx, id, request)) catch refused {
+    tell(id, refused.reason)
+  }
 }
 
 fn tell(id: ClientId, text: Str) {

@@ -8,7 +8,17 @@ pub type Name = Text
 
 pub type Command = rooms | join(room: Name) | in_room(RoomCommand) | leave | quit
 
-pub type RoomCommand = say(message: Text)
+pub type RoomCommand =
+  | say(message: Text)
+  | add_bot
+  | start
+  | look
+  | score
+  | moves(bird: Text)
+  | play(Move)
+
+// An action as a player words it, with the board's names for birds and spots.
+pub type Move = shuffle(bird: Text, spot: Int) | swap(mine: Text, other: Text) | decline | pass
 
 pub fn parse_name(word: Str) -> Name? { Name.of(word.lower_ascii()) }
 
@@ -22,6 +32,15 @@ pub fn parse(line: Str) -> Command? {
   match line.lower_ascii().words().list() {
     ["rooms"] => :rooms
     ["join", room] => :join(try parse_name(room))
+    ["bot"] => :in_room(:add_bot)
+    ["start"] => :in_room(:start)
+    ["look"] => :in_room(:look)
+    ["score"] => :in_room(:score)
+    ["moves", bird] => :in_room(:moves(bird))
+    ["move", bird, spot] => :in_room(:play(:shuffle(bird, try spot.to_int())))
+    ["swap", mine, other] => :in_room(:play(:swap(mine, other)))
+    ["no"] => :in_room(:play(:decline))
+    ["pass"] => :in_room(:play(:pass))
     ["leave"] => :leave
     ["quit"] => :quit
     else => none

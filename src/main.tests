@@ -48,7 +48,7 @@ test "a shutdown tells an idle player, and doesn't wait for them" with scenarios
 test "talk stays in its room, and can't carry control characters" with scenarios {
   with_server(() => {
     _ = enter("ann")
-    expect enter("bob").ends_with("* bob joins. Here: ann, bob.\n")
+    expect enter("bob").contains("* bob joins. Here: ann, bob.\n")
     _ = send("cy", "cy\njoin berg")
     _ = receive("ann")
 
@@ -81,5 +81,122 @@ test "of six players who join at once, four get in" with scenarios {
     replies = simulate(only: [], () => tasks.map_index(6, i => enter("p{i}")))
     expect replies.count(reply => reply.contains("That room is full.")) == 2
     expect replies.count(reply => reply.contains(" joins. Here: ")) == 4
+  })
+}
+
+// Starts a game between ann and bob, and returns what ann is sent. It's her turn.
+fn start_pair() -> Text {
+  _ = enter("ann")
+  _ = enter("bob")
+  _ = receive("ann")
+  opening = send("ann", "start")
+  _ = receive("bob")
+  opening
+}
+
+// Has ann ask for each swap with bob until the birds are neighbors, and returns their names.
+fn ask_bob() -> (Text, Text) {
+  for mine in 1..=6 {
+    for other in 1..=6 {
+      reply = send("ann", "swap a{mine} b{other}")
+      if reply.starts_with("ann asks bob") { return ("A{mine}", "B{other}") }
+      expect reply == "Those two aren't neighbors.\n"
+    }
+  }
+
+  panic("some of their birds touch")
+}
+
+fn flock_line(screen: Str, name: Str) -> Text {
+  screen.lines().first_where(line => line.ends_with(name)) else panic("no such line")
+}
+
+test "each player is sent only their own warmth" with scenarios {
+  with_server(() => {
+    anns = start_pair()
+    bobs = send("bob", "look")
+    expect flock_line(anns, " ann (you)").count("??") == 0
+      and flock_line(anns, " bob").count("??") == 6
+    expect flock_line(bobs, " bob (you)").count("??") == 0
+      and flock_line(bobs, " ann").count("??") == 6
+  })
+}
+
+test "a swap happens when the other owner names it too" with scenarios {
+  with_server(() => {
+    before = start_pair()
+    (mine, other) = ask_bob()
+    expect receive("bob").ends_with("To agree: swap {other} {mine}. To refuse: no\n")
+    expect send("ann", "swap {other} {mine}") == "It isn't your turn.\n"
+    expect send("bob", "pass").starts_with("You've been asked to swap.")
+
+    after = send("bob", "swap {other} {mine}")
+    expect after.starts_with("bob agrees, and {mine} and {other} change places.")
+    place = (before.find_bytes("[{other}]") else panic("it's drawn"))
+      - (before.find_bytes("Round") else panic("it's drawn"))
+    expect (after.cut_text("Round").1 else "")[place - 5..].starts_with("[{mine}]")
+  })
+}
+
+test "a bird goes to a spot that was listed for it" with scenarios {
+  with_server(() => {
+    _ = start_pair()
+    expect send("ann", "move a1 99") == "There's no such spot. Type: look\n"
+    expect send("ann", "move c1 1") == "There's no such bird. Type: look\n"
+    expect send("ann", "move b1 1").starts_with("That isn't your bird.")
+    for bird in 1..=6 {
+      listed =
+        send("ann", "moves a{bird}").cut_text("at spot ").1.map(rest => copy rest) else continue
+      spot = listed.words().first() else panic("a spot is listed")
+      expect send("ann", "move a{bird} {spot}").starts_with("ann shuffles A{bird} ")
+      expect receive("bob").starts_with("ann shuffles A{bird} ")
+      return
+    }
+
+    panic("some bird can move")
+  })
+}
+
+test "one player plays a whole game with bots, and can start another" with scenarios {
+  with_server(() => {
+    _ = enter("ann")
+    expect send("ann", "look") == "The game hasn't begun. Type: start\n"
+    expect send("ann", "start").starts_with("It takes two to huddle.")
+    for _ in 0..each(1, 2, 3) { expect send("ann", "bot").contains("-bot joins.") }
+
+    var screen = send("ann", "start"), turns = 0
+    expect enter("bob").ends_with("That room's game has begun.\n")
+    while not screen.contains("The storm is over.") {
+      is_asked = screen.ends_with("To refuse: no\n")
+      if not is_asked { turns += 1 }
+      screen = send("ann", if is_asked { "no" } else { "pass" })
+    }
+
+    expect turns == 12
+    expect send("ann", "start").contains("Round 1 of 12")
+  })
+}
+
+test "a player who leaves refuses every swap, and isn't waited for" with scenarios {
+  with_server(() => {
+    _ = start_pair()
+    _ = ask_bob()
+    _ = send("bob", "leave")
+    expect receive("ann").starts_with("* bob leaves.\nbob refuses.\nbob stands still.\n")
+    _ = send("ann", "leave")
+    expect send("ann", "rooms").starts_with("There are no rooms.")
+  })
+}
+
+test "when both players move at once, each turn is taken once and in order" with scenarios {
+  with_server(() => {
+    _ = start_pair()
+    players = ["ann", "bob"]
+    replies = simulate(only: [], () => tasks.map(players, name => send(name, "pass\npass\npass")))
+    (anns, bobs) = (replies[0] + receive("ann"), replies[1] + receive("bob"))
+    heard = anns.lines().filter(line => line.ends_with(" stands still.")).map(line => line[..3])
+    expect "ann bob bob ann ann bob".starts_with(heard.join(" "))
+    expect heard.size == bobs.count(" stands still.")
+    expect heard.size + (anns + bobs).count("It isn't your turn.") == 6
   })
 }

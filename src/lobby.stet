@@ -87,6 +87,16 @@ pub fn Lobby.run(edit self, edit tx: Tx, id: ClientId, request: Command) fails R
   }
 }
 
+pub fn Lobby.overdue_rooms(self, turn_time: Duration) -> List<Name> {
+  now = Clock.monotonic()
+  @rooms.keys_where((_, room) => room.is_overdue(now, turn_time))
+}
+
+pub fn Lobby.keep_time(edit self, edit tx: Tx, name: Name, turn_time: Duration) {
+  if not @rooms.has(name) { return }  // It may have closed since it was found to be overdue.
+  @change_room(edit tx, name, (edit room) => room.keep_time(Clock.monotonic(), turn_time))
+}
+
 fn Lobby.room_of(self, id: ClientId) -> Name fails Refused {
   @clients.at(id).room else fail Refused { reason: "You aren't in a room. Type: join ROOM" }
 }

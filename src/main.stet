@@ -1,21 +1,25 @@
-// huddle --listen HOST:PORT
+// huddle --listen HOST:PORT [--turn-time 2m]
 //
 // Serves A Turn in the Wind to players who connect with a plain line-by-line client.
 
 import cli
 import net
+import shared_state
 import tasks
 import server/listener
 import ./lobby { Shared }
 import ./talk
 
+type TurnTime = Duration where it >= 1s
+
 data Options is cli.Cli {
-  listen: net.Address,  // where players connect
+  listen: net.Address,       // where players connect
+  turn_time: TurnTime = 2m,  // how long a player has for a turn, or to answer a swap
 }
 
 // The exit code is 2 for a bad option, and 1 for any other failure.
 fn main() {
-  Options { listen: address } = cli.read<Options>("huddle")
+  Options { listen: address, turn_time } = cli.read<Options>("huddle")
   with Shared = lobby.new() {
     has_listened = listener.serve(
       address.host,
@@ -24,7 +28,21 @@ fn main() {
       port => Console.line("listening on {address.line_with_port(port)}"),
       connection => talk.handle_connection(edit connection),
       talk.send_goodbye,
+      background: () => keep_time(turn_time),
     )
     if not has_listened { tasks.quit(1) }
+  }
+}
+
+// Each room has a change of its own, so that a panic in one doesn't stop the others' clocks.
+fn keep_time(turn_time: Duration) {
+  while tasks.sleep(1s) is :woke {
+    for name in shared_state.read(Shared, state => state.overdue_rooms(turn_time)) {
+      tasks.isolated(() => {
+        shared_state.change(Shared, (state, tx) => state.keep_time(edit tx, name, turn_time))
+      }) catch stop {
+        Log.line("couldn't time a room's turn: {stop}")
+      }
+    }
   }
 }

@@ -1,7 +1,7 @@
 // These tests run the real main on a simulated network and clock, so a wait takes no time and a
 // race can be repeated.
 import tasks
-import server/scenarios { checkpoint, close, send_sigterm, write_bytes }
+import server/scenarios { checkpoint, close, send_sigterm, wait, write_bytes }
 
 fn with_server(scenario: fn()) {
   scenarios.run(main, settings: ["--listen", "127.0.0.1:8090"], scenario)
@@ -198,5 +198,28 @@ test "when both players move at once, each turn is taken once and in order" with
     expect "ann bob bob ann ann bob".starts_with(heard.join(" "))
     expect heard.size == bobs.count(" stands still.")
     expect heard.size + (anns + bobs).count("It isn't your turn.") == 6
+  })
+}
+
+test "a silent player passes after two minutes, and talking buys no time" with scenarios {
+  with_server(() => {
+    _ = start_pair()
+    wait(115s)
+    expect send("ann", "say hmm") == "<ann> hmm\n"
+    wait(6s)
+    expect receive("ann") == "* ann is out of time.\nann stands still.\nWaiting for bob.\n"
+    expect send("ann", "pass") == "It isn't your turn.\n"
+  })
+}
+
+test "silence refuses a swap, and the answer has a full two minutes of its own" with scenarios {
+  with_server(() => {
+    _ = start_pair()
+    wait(100s)
+    _ = ask_bob()
+    wait(115s)
+    expect receive("ann") == ""
+    wait(7s)
+    expect receive("ann") == "* bob is out of time.\nbob refuses.\nWaiting for bob.\n"
   })
 }

@@ -24,10 +24,15 @@ type Presence = here(ClientId) | gone | bot
 data Player { name: Text, presence: Presence }
 
 // A player's position in `players` is their seat. `notices` collects what players have to be told,
-// until the lobby delivers it.
-pub type Room { players: List<Player> = [], game: Game? = none, notices: List<Notice> = [] }
+// until the lobby delivers it. `waiting_since` is when the awaited player was prompted.
+pub type Room {
+  players: List<Player> = [],
+  game: Game? = none,
+  notices: List<Notice> = [],
+  waiting_since: MonotonicTime,
+}
 
-pub fn Room.new() -> Room { Room {} }
+pub fn Room.new() -> Room { Room { waiting_since: Clock.monotonic() } }
 
 pub fn Room.take_notices(edit self) -> List<Notice> { replace(edit @notices, []) }
 
@@ -146,6 +151,22 @@ fn Room.start(edit self) fails Refused {
   @move_on(has_new_round: true)
 }
 
+pub fn Room.is_overdue(self, now: MonotonicTime, turn_time: Duration) -> Bool {
+  @game is not none and now - @waiting_since >= turn_time
+}
+
+// If the awaited player's time is up, they pass, or refuse the swap that they were asked for.
+pub fn Room.keep_time(edit self, now: MonotonicTime, turn_time: Duration) {
+  if not @is_overdue(now, turn_time) { return }
+  seat = @playing().awaited()
+  @announce("* {@players[seat].name} is out of time.")
+  @move_on(has_new_round: @play_for(seat, @playing().default_action()))
+}
+
+fn Room.play_for(edit self, seat: Seat, action: Action) -> Bool {
+  @play(seat, action) catch _ { panic("the server's own moves are legal") }
+}
+
 // Makes one move and tells everyone what it did. Returns whether it ended a round.
 fn Room.play(edit self, seat: Seat, action: Action) -> Bool fails Refusal {
   edit current = @game else panic("a game is being played")
@@ -172,9 +193,7 @@ fn Room.move_on(edit self, has_new_round: Bool) {
       :bot => bot.choose(@playing().view(awaited))
     }
 
-    if @play(awaited, action) catch _ { panic("the server's own moves are legal") } {
-      shows_everyone = true
-    }
+    if @play_for(awaited, action) { shows_everyone = true }
   }
 
   for seat in 0..@players.size {
@@ -187,6 +206,7 @@ fn Room.move_on(edit self, has_new_round: Bool) {
 }
 
 fn Room.wait_for(edit self, awaited: Seat, shows_everyone: Bool) {
+  @waiting_since = Clock.monotonic()
   for seat in 0..@players.size {
     if shows_everyone or seat == awaited {
       @tell(seat, board.show(@playing().view(Seat(seat)), @names()))

@@ -6,7 +6,13 @@ pub const max_name_size = 16
 pub type Name = Text
   where 1 <= it.size <= max_name_size, it.bytes.all(byte => byte is 'a'..='z' | '0'..='9')
 
-pub type Command = rooms | join(room: Name) | in_room(RoomCommand) | leave | quit
+pub type Command =
+  | rooms
+  | join(room: Name)
+  | rejoin(room: Name, code: Text)
+  | in_room(RoomCommand)
+  | leave
+  | quit
 
 pub type RoomCommand =
   | say(message: Text)
@@ -32,6 +38,7 @@ pub fn parse(line: Str) -> Command? {
   match line.lower_ascii().words().list() {
     ["rooms"] => :rooms
     ["join", room] => :join(try parse_name(room))
+    ["rejoin", room, code] => :rejoin(try parse_name(room), code)
     ["bot"] => :in_room(:add_bot)
     ["start"] => :in_room(:start)
     ["look"] => :in_room(:look)

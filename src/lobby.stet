@@ -6,6 +6,7 @@ import ./command { Command, Name }
 import ./room { Refused, Room }
 
 pub const max_clients = 1000
+const max_rooms = 2 * max_clients
 const max_rooms_listed = 50
 const max_outbox_size = 64 << 10  // A client that falls further behind than this is disconnected.
 const output_added = tasks.Notify.new()
@@ -65,16 +66,18 @@ pub fn Lobby.arrive(edit self, edit tx: Tx, name: Name) -> ClientId {
 
 pub fn Lobby.disconnect(edit self, edit tx: Tx, id: ClientId) {
   if @clients.get(id)?.room is some(name) {
-    @change_room(edit tx, name, (edit room) => room.leave(id))
+    @change_room(edit tx, name, (edit room) => room.lose_connection(id))
   }
 
   @clients.remove(id)
 }
 
 pub fn Lobby.run(edit self, edit tx: Tx, id: ClientId, request: Command) fails Refused {
+  if @clients.at(id).outbox.is_last { return }  // It was dismissed while this line was arriving.
   match request {
     :rooms => @tell(edit tx, id, @room_list())
     :join(name) => @join(edit tx, id, name)
+    :rejoin(name, code) => @rejoin(edit tx, id, name, code)
     :in_room(order) => @change_room(edit tx, @room_of(id), (edit room) => room.run(id, order))
     :leave => {
       @leave(edit tx, id)
@@ -111,10 +114,40 @@ fn Lobby.change_room<E>(edit self, edit tx: Tx, name: Name, change: fn(edit Room
 }
 
 fn Lobby.join(edit self, edit tx: Tx, id: ClientId, name: Name) fails Refused {
-  if @clients.at(id).room is not none { fail Refused { reason: "Leave this room first." } }
-  if not @rooms.has(name) { @rooms.put(name, Room()) }
+  @check_is_free(id)
+  if not @rooms.has(name) { @open_room(name) }
   player_name = @clients.at(id).name
   @change_room(edit tx, name, (edit room) => room.join(id, player_name))
+  @clients.at_to_edit(id).room = name
+}
+
+fn Lobby.check_is_free(self, id: ClientId) fails Refused {
+  if @clients.at(id).room is not none { fail Refused { reason: "Leave this room first." } }
+}
+
+// Deserted games can't shut new players out, since the oldest one makes way.
+fn Lobby.open_room(edit self, name: Name) {
+  if @rooms.size() >= max_rooms {
+    deserted = @rooms.keys().filter_map(key => (try @rooms.at(key).deserted_since(), copy key))
+    (_, oldest) = deserted.min() else panic("there are more rooms than clients")
+    @rooms.remove(oldest)
+  }
+
+  @rooms.put(name, Room(name))
+}
+
+fn Lobby.rejoin(edit self, edit tx: Tx, id: ClientId, name: Name, code: Str) fails Refused {
+  @check_is_free(id)
+  ticket = @rooms.get(name)?.check_code(code)
+    else return @dismiss(edit tx, id, "No seat has that code. The game may be over.")
+
+  // The server may not have noticed yet that the old connection is dead.
+  if ticket.holder is some(holder) {
+    @dismiss(edit tx, holder, "You have rejoined on another connection.")
+    @clients.at_to_edit(holder).room = none
+  }
+
+  @change_room(edit tx, name, (edit room) => room.rejoin(id, ticket))
   @clients.at_to_edit(id).room = name
 }
 

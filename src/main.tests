@@ -223,3 +223,70 @@ test "silence refuses a swap, and the answer has a full two minutes of its own" 
     expect receive("ann") == "* bob is out of time.\nbob refuses.\nWaiting for bob.\n"
   })
 }
+
+fn rejoin_line(opening: Str) -> Text {
+  rest = opening.cut_text("come back and type: ").1 else panic("a code is given")
+  rest.cut('\n').0
+}
+
+test "only the code gets a seat back, whatever name is given" with scenarios {
+  with_server(() => {
+    opening = start_pair()
+    close("ann")
+    expect receive("bob") == "* ann has lost their connection.\n"
+
+    expect send("thief", "ann\njoin floe").ends_with("already has your name.\n")
+    reply = write_bytes("thief", "rejoin floe {"0".repeat(32)}\nlook\n", 1s)
+    expect reply.bytes() == "No seat has that code. The game may be over.\n" and reply.is_closed()
+
+    screen = send("new", "annie\n{rejoin_line(opening)}")
+    expect flock_line(screen, " ann (you)") == flock_line(opening, " ann (you)")
+    expect send("new", "pass").starts_with("ann stands still.")
+  })
+}
+
+test "of several connections that rejoin at once, one ends up with the seat" with scenarios {
+  with_server(() => {
+    line = rejoin_line(start_pair())
+    _ = simulate(only: [], () => tasks.map_index(3, i => send("new{i}", "ann\n{line}")))
+    expect receive("ann") == "You have rejoined on another connection.\n"
+    seated = ["new0", "new1", "new2"].filter(name => send(name, "say hi").contains("<ann> hi"))
+    expect seated.size == 1
+  })
+}
+
+test "a seat that was left can't be got back" with scenarios {
+  with_server(() => {
+    line = rejoin_line(start_pair())
+    _ = send("ann", "leave")
+    expect send("ann", line).starts_with("No seat has that code.")
+  })
+}
+
+test "a player who is cut off is waited for only briefly" with scenarios {
+  with_server(() => {
+    _ = start_pair()
+    close("ann")
+    wait(10s)
+    expect not receive("bob").contains("out of time")
+    wait(6s)
+    expect receive("bob").starts_with("* ann is out of time.")
+  })
+}
+
+test "a deserted game stands still for half an hour, and is then given up" with scenarios {
+  with_server(() => {
+    line = rejoin_line(start_pair())
+    close("ann")
+    close("bob")
+    wait(29m)
+    screen = send("ann", "ann\n{line}")
+    expect screen.contains("Round 1 of 12") and screen.contains("Your turn")
+    wait(100s)
+    expect receive("ann") == ""
+
+    close("ann")
+    wait(31m)
+    expect send("ann", "ann\nrooms").contains("There are no rooms.")
+  })
+}

@@ -1,5 +1,7 @@
 // A room, where a few players gather, talk and play one game after another.
+import codec
 import random
+import sha256
 import ./board
 import ./bot
 import ./command { Move, Name, RoomCommand }
@@ -8,6 +10,9 @@ import ./huddle { BirdId }
 import ./lobby { ClientId }
 import ./story
 import ./view { View }
+
+const away_turn_time = 15s
+const deserted_game_time = 30m
 
 // A person's name has no hyphen, so nobody can take one of these.
 const bot_names: List<Text> = ["pip-bot", "tux-bot", "floe-bot", "krill-bot"]
@@ -18,25 +23,37 @@ pub data Refused { reason: Text }
 // Something for one client to be sent.
 pub data Notice { to: ClientId, text: Text }
 
-// The birds of a player who is `gone` stand still for the rest of the game.
-type Presence = here(ClientId) | gone | bot
+// A player who is `away` has lost their connection in a game, and may come back. The birds of one
+// who is `gone` stand still for the rest of it.
+type Presence = here(ClientId) | away | gone | bot
 
-data Player { name: Text, presence: Presence }
+// Only `code` gets a seat back. Anyone can give any name, and a seat shows its birds' warmth.
+type Player { name: Text, presence: Presence, code: Text? = none }
 
 // A player's position in `players` is their seat. `notices` collects what players have to be told,
-// until the lobby delivers it. `waiting_since` is when the awaited player was prompted.
+// until the lobby delivers it. `waiting_since` is when the awaited player was prompted, or when
+// the room was deserted.
 pub type Room {
+  name: Name,
   players: List<Player> = [],
   game: Game? = none,
   notices: List<Notice> = [],
   waiting_since: MonotonicTime,
 }
 
-pub fn Room.new() -> Room { Room { waiting_since: Clock.monotonic() } }
+pub fn Room.new(name: Name) -> Room { Room { name, waiting_since: Clock.monotonic() } }
 
 pub fn Room.take_notices(edit self) -> List<Notice> { replace(edit @notices, []) }
 
-pub fn Room.is_finished(self) -> Bool { not @players.any(player => player.presence is :here(_)) }
+pub fn Room.is_finished(self) -> Bool {
+  not @players.any(player => player.presence is :here(_) | :away)
+}
+
+fn Room.is_deserted(self) -> Bool { not @players.any(player => player.presence is :here(_)) }
+
+pub fn Room.deserted_since(self) -> MonotonicTime? {
+  if @is_deserted() { @waiting_since } else { none }
+}
 
 pub fn Room.summary(self) -> Text {
   "{@names().join(", ")} ({if @game is none { "waiting to start" } else { "playing" }})"
@@ -62,7 +79,7 @@ pub fn Room.join(edit self, client: ClientId, name: Name) fails Refused {
     fail Refused { reason: "Someone in that room already has your name." }
   }
 
-  @add(Player { name, presence: :here(client) })
+  @add(Player { name, presence: :here(client), code: codec.hex(Random.bytes(16)) })
   @tell(@seat_of(client), "Wait for friends or type bot to add a computer player. Then type start.")
 }
 
@@ -76,13 +93,49 @@ fn Room.add(edit self, take player: Player) fails Refused {
 
 pub fn Room.leave(edit self, client: ClientId) {
   seat = @seat_of(client)
-  @players[seat].presence = :gone
+  @set_presence(seat, :gone)
+  @players[seat].code = none
   @announce("* {@players[seat].name} leaves.")
   if @game is none {
     @players.remove(seat)
   } else if @playing().awaited() == seat {
     @move_on(has_new_round: false)
   }
+}
+
+pub fn Room.lose_connection(edit self, client: ClientId) {
+  if @game is none { return @leave(client) }
+  seat = @seat_of(client)
+  @set_presence(seat, :away)
+  @announce("* {@players[seat].name} has lost their connection.")
+}
+
+// The turn's clock stops while the room is deserted, and starts afresh when someone comes back.
+fn Room.set_presence(edit self, seat: Seat, presence: Presence) {
+  was_deserted = @is_deserted()
+  @players[seat].presence = presence
+  if @is_deserted() != was_deserted { @waiting_since = Clock.monotonic() }
+}
+
+// Only the right code makes one of these. `holder` is the connection that has the seat now.
+pub check Ticket { seat: Seat, pub holder: ClientId? }
+
+pub fn Room.check_code(self, code: Str) -> Ticket? {
+  seat = try @players.find_where(
+    player => player.code is some(own) and sha256.constant_time_eq(own, code)
+  )
+  Ticket {
+    seat: Seat(seat),
+    holder: if @players[seat].presence is :here(client) { client } else { none },
+  }
+}
+
+pub fn Room.rejoin(edit self, client: ClientId, ticket: Ticket) {
+  @set_presence(ticket.seat, :here(client))
+  @announce("* {@players[ticket.seat].name} is back.")
+  if @game is none { return }
+  @tell(ticket.seat, board.show(@playing().view(ticket.seat), @names()))
+  @prompt(ticket.seat)
 }
 
 pub fn Room.run(edit self, client: ClientId, order: RoomCommand) fails Refused {
@@ -146,18 +199,35 @@ fn Room.start(edit self) fails Refused {
   @game = game.deal(player_count, edit rng)
   for seat in 0..player_count {
     @tell(seat, "The storm begins. Your birds have the letter {board.letter(seat)}.")
+    if @players[seat].code is some(code) {
+      @tell(seat, "If you're cut off, come back and type: rejoin {@name} {code}")
+    }
   }
 
   @move_on(has_new_round: true)
 }
 
 pub fn Room.is_overdue(self, now: MonotonicTime, turn_time: Duration) -> Bool {
-  @game is not none and now - @waiting_since >= turn_time
+  if @game is none { return false }
+  now - @waiting_since
+    >= if @is_deserted() {
+      deserted_game_time
+    } else if @players[@playing().awaited()].presence is :away {
+      min(away_turn_time, turn_time)
+    } else {
+      turn_time
+    }
 }
 
 // If the awaited player's time is up, they pass, or refuse the swap that they were asked for.
+// A deserted game is given up.
 pub fn Room.keep_time(edit self, now: MonotonicTime, turn_time: Duration) {
   if not @is_overdue(now, turn_time) { return }
+  if @is_deserted() {
+    @game = none
+    return @players.clear()
+  }
+
   seat = @playing().awaited()
   @announce("* {@players[seat].name} is out of time.")
   @move_on(has_new_round: @play_for(seat, @playing().default_action()))
@@ -188,7 +258,7 @@ fn Room.move_on(edit self, has_new_round: Bool) {
   while not @playing().is_over() {
     awaited = @playing().awaited()
     action = match @players[awaited].presence {
-      :here(_) => return @wait_for(awaited, shows_everyone)
+      :here(_) | :away => return @wait_for(awaited, shows_everyone)
       :gone => @playing().default_action()
       :bot => bot.choose(@playing().view(awaited))
     }

@@ -7,6 +7,8 @@ pub type Name = Text
   where 1 <= it.size <= max_name_size, it.bytes.all(byte => byte is 'a'..='z' | '0'..='9')
 
 pub type Command =
+  | help
+  | rules
   | rooms
   | join(room: Name)
   | rejoin(room: Name, code: Text)
@@ -36,6 +38,8 @@ pub fn parse(line: Str) -> Command? {
   if verb.equals_no_case_ascii("say") { return :in_room(:say((try rest).trim())) }
 
   match line.lower_ascii().words().list() {
+    ["help"] | ["?"] => :help
+    ["rules"] => :rules
     ["rooms"] => :rooms
     ["join", room] => :join(try parse_name(room))
     ["rejoin", room, code] => :rejoin(try parse_name(room), code)

@@ -3,6 +3,7 @@
 import shared_state { SharedState, Table, Tx, Visitor }
 import tasks
 import ./command { Command, Name }
+import ./help
 import ./room { Refused, Room }
 
 pub const max_clients = 1000
@@ -60,7 +61,8 @@ pub fn Lobby.arrive(edit self, edit tx: Tx, name: Name) -> ClientId {
   @arrivals += 1
   id = ClientId(@arrivals)
   @clients.put(id, Client { name })
-  @tell(edit tx, id, "Welcome, {name}. To play, type: join ROOM, with any name for the room.")
+  @tell(edit tx, id, "Welcome, {name}. Type rules to learn the game, or help for the commands.")
+  @tell(edit tx, id, "To play, type join and any name for a room, as in: join floe")
   id
 }
 
@@ -75,6 +77,8 @@ pub fn Lobby.disconnect(edit self, edit tx: Tx, id: ClientId) {
 pub fn Lobby.run(edit self, edit tx: Tx, id: ClientId, request: Command) fails Refused {
   if @clients.at(id).outbox.is_last { return }  // It was dismissed while this line was arriving.
   match request {
+    :help => @tell(edit tx, id, help.commands)
+    :rules => @tell(edit tx, id, help.rules)
     :rooms => @tell(edit tx, id, @room_list())
     :join(name) => @join(edit tx, id, name)
     :rejoin(name, code) => @rejoin(edit tx, id, name, code)

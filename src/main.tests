@@ -290,3 +290,12 @@ test "a deserted game stands still for half an hour, and is then given up" with 
     expect send("ann", "ann\nrooms").contains("There are no rooms.")
   })
 }
+
+test "the help and the rules can be read at any time, on an ordinary terminal" with scenarios {
+  with_server(() => {
+    _ = send("ann", "ann")
+    expect send("ann", "help").contains("swap A1 B2")
+    expect send("ann", "rules").contains("each of your eggs is worth 10 points")
+    expect send("ann", "help\nrules").lines().all(line => line.size <= 80)
+  })
+}

@@ -53,7 +53,7 @@ pub table refusal(reason: Refusal) -> Str {
   :not_your_bird      => "That isn't your bird. Name your own first."
   :not_neighbors      => "Those two aren't neighbors."
   :would_split        => "That bird can't leave, or the huddle would split."
-  :no_way_through     => "That bird can't get there: the gaps are too narrow, or it would lose touch."
+  :no_way_through     => "That bird has no way there. For the spots that it can reach: moves BIRD"
   :answer_first       => "You've been asked to swap. Agree to that swap, or say no."
   :nothing_to_decline => "Nobody is asking you to swap."
 }

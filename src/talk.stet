@@ -51,7 +51,7 @@ pub fn handle_connection(edit connection: listener.Connection) {
 
 fn handle_line(id: ClientId, line: Str) {
   if line.is_blank() { return }
-  request = command.parse(line) else return tell(id, "That isn't a command.")
+  request = command.parse(line) else return tell(id, "That isn't a command. For a list, type: help")
   shared_state.change(Shared, (state, tx) => state.run(edit tx, id, request)) catch refused {
     tell(id, refused.reason)
   }

@@ -299,3 +299,25 @@ test "the help and the rules can be read at any time, on an ordinary terminal" w
     expect send("ann", "help\nrules").lines().all(line => line.size <= 80)
   })
 }
+
+test "a line that's too long is dropped, and the player stays" with scenarios {
+  with_server(() => {
+    _ = enter("ann")
+    expect send("ann", "say {"x".repeat(252)}") == "<ann> {"x".repeat(252)}\n"
+    expect send("ann", "say {"x".repeat(each(253, 9000))}\nsay hi")
+      == "That line is too long. The limit is 256 bytes.\n<ann> hi\n"
+  })
+}
+
+test "a flood of talk is slowed to ten lines a second" with scenarios {
+  with_server(() => {
+    _ = enter("ann")
+    _ = enter("bob")
+    since = checkpoint()
+    _ = write_bytes("bob", "say brr\n".repeat(150), 1ms)
+    var heard = 0
+    while heard < 150 { heard += receive("ann").count("<bob> brr") }
+
+    expect 9500 <= checkpoint().at - since.at <= 11_000
+  })
+}

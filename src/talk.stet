@@ -1,5 +1,6 @@
 // Handles one connection: it passes each line to the lobby, and sends what the lobby has for it.
 import net
+import rate_limit { Bucket, BucketLimit }
 import shared_state
 import tasks
 import server/listener
@@ -7,6 +8,9 @@ import ./command
 import ./lobby { ClientId, Shared }
 
 const max_line_size = 256
+
+// Faster than anyone types, but too slow to flood the other players or keep the server busy.
+const pace = BucketLimit { n: 10, per: 1s, burst: 50 }
 
 pub const options: listener.Options = listener.Options {
   max_connections: lobby.max_clients,
@@ -34,19 +38,37 @@ pub fn handle_connection(edit connection: listener.Connection) {
 
   connection.idle_timeout = 1h  // A player may be waiting for friends.
   connection.read_timeout = 1m
+  var allowance = Bucket.full(pace, Clock.monotonic())
   loop {
     outbox = shared_state.change(Shared, (state, _) => state.take_outbox(session.id))
     connection.send(outbox.text)
     if outbox.is_last { return }
 
     connection.mark_idle()
-    line = connection.read_line_or(
-      max_line_size,
-      lobby.output_key(session.id),
-      () => shared_state.read(Shared, state => state.has_output(session.id)),
-    ) else continue
-    handle_line(session.id, line.utf8_lossy())
+    line = next_line(edit connection, session.id) else continue
+    while allowance.try_take(pace, Clock.monotonic()) is :wait(delay) {
+      connection.flush()
+      if tasks.sleep(delay) is not :woke { return }
+    }
+
+    handle_line(session.id, line)
   }
+}
+
+// Returns none if there's something to send first.
+fn next_line(edit connection: listener.Connection, id: ClientId) -> Text? {
+  line = connection.read_line_or(
+    max_line_size,
+    lobby.output_key(id),
+    () => shared_state.read(Shared, state => state.has_output(id)),
+  ) catch :too_long {
+    // A long speech shouldn't cost a player their game.
+    connection.skip_line()
+    tell(id, "That line is too long. The limit is {max_line_size} bytes.")
+    return ""
+  }
+
+  (try line).utf8_lossy()
 }
 
 fn handle_line(id: ClientId, line: Str) {

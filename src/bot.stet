@@ -25,10 +25,11 @@ pub fn choose(seen: View) -> Action {
 
     for other in 0..bird_count {
       if not seen.huddle.cells[bird].touches(seen.huddle.cells[other]) { continue }
-      swapped = worry_after_swap(seen, bird, other)
+      is_sure = seen.birds[other].owner == seen.seat
+      if not is_sure and not would_ask(seen, bird) { continue }
 
       // Another owner may well refuse, so only a fifth of the gain counts.
-      is_sure = seen.birds[other].owner == seen.seat
+      swapped = worry_after_swap(seen, bird, other)
       expected = if is_sure { swapped } else { (swapped + 4 * worry_now) / 5 }
       plans.push(Plan { action: :swap(bird, other), worry: expected })
     }
@@ -37,18 +38,27 @@ pub fn choose(seen: View) -> Action {
   plans.min_by(plan => plan.worry)?.action else panic("passing is always a plan")
 }
 
+// A bot doesn't remember being refused. So as not to pester, it asks only in every other round, and
+// only for a bird that's short of warmth.
+fn would_ask(seen: View, bird: BirdId) -> Bool {
+  (seen.round + seen.seat) % 2 == 0 and spare_warmth(seen, bird) < 0
+}
+
 // It supposes that whoever asks is cold, and agrees if its own bird can spare the warmth.
 fn answer(seen: View, offer: Offer) -> Action {
   asker_cell = seen.huddle.cells[offer.asker]
   is_harmless = worry_after_swap(seen, offer.asked, offer.asker) <= worry(seen, seen.huddle)
-  spare = (seen.birds[offer.asked].warmth else panic("a player sees their own birds"))
-    - warmth_needed(seen)
+  spare = spare_warmth(seen, offer.asked)
   is_affordable = spare >= heat_loss(seen.huddle, asker_cell, seen.forecast[0])
   if is_harmless or (is_affordable and score.is_thriving(seen.birds)) {
     :swap(offer.asked, offer.asker)
   } else {
     :decline
   }
+}
+
+fn spare_warmth(seen: View, bird: BirdId) -> Int {
+  (seen.birds[bird].warmth else panic("a player sees their own birds")) - warmth_needed(seen)
 }
 
 fn warmth_needed(seen: View) -> Int { usual_loss * (round_count - seen.round) }

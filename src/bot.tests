@@ -62,3 +62,15 @@ test "a bot takes a turn in the wind for a warm bird, but not for a cold one" {
   expect choose(asked_with(warmth: 60)) == :swap(5, 4)
   expect choose(asked_with(warmth: 20)) == :decline
 }
+
+test "a bot never asks for a swap in two rounds running" (seed: u32) {
+  var rng = random.new(seed)
+  var played = game.deal(4, edit rng), asked_in = List<Int>()
+  while not played.is_over() {
+    seen = played.view(played.awaited())
+    if played.play(seen.seat, choose(seen)).deed is :asked(_) and seen.seat == 0 {
+      expect not asked_in.has(seen.round - 1)
+      asked_in.push(seen.round)
+    }
+  }
+}

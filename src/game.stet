@@ -9,7 +9,7 @@ import ./weather { Wind, heat_loss, round_count }
 pub const min_players = 2
 pub const max_players = 4
 
-// With this much, bots get nine eggs through about half of all storms, and idle players hardly
+// With this much, bots get nine eggs through about two storms in five, and idle players hardly
 // ever.
 pub const average_warmth = 65
 const max_warmth_shift = 12

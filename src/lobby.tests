@@ -1,3 +1,4 @@
+import random
 import tasks
 
 fn Lobby.type_line(edit self, edit tx: Tx, id: ClientId, line: Str) {
@@ -33,4 +34,67 @@ test "a client that stops reading is dropped, and the others still hear everythi
   outbox = state.take_outbox(bob)
   expect outbox.is_last and outbox.text.ends_with("You fell too far behind.\n")
   expect outbox.text.size < max_outbox_size + 100
+}
+
+const lines: List<Text> = [
+  "join a", "join b", "bot", "start", "start", "pass", "pass", "pass", "no", "no", "look", "score",
+  "rooms",
+]
+
+fn random_bird(edit rng: random.Rng) -> Text {
+  "{["a", "b", "c"][rng.below(3)]}{rng.between(0, 4)}"
+}
+
+fn random_line(edit rng: random.Rng, codes: [Text]) -> Text {
+  match rng.below(100) {
+    0 => "leave"
+    1..=3 => rng.choice(codes) else "rejoin a 0"
+    4..=9 => "moves {random_bird(edit rng)}"
+    10..=29 => "move {random_bird(edit rng)} {rng.between(0, 20)}"
+    30..=49 => "swap {random_bird(edit rng)} {random_bird(edit rng)}"
+    else => rng.choice(lines) else panic("there are lines")
+  }
+}
+
+// Checks that no line of the board gives a number for the warmth of another player's bird.
+fn shows_only_own_warmth(text: Str) -> Bool {
+  text.lines().all(line => {
+    is_flock =
+      line.starts_with("  ") and ["ann", "bob", "cy", "-bot"].any(name => line.ends_with(name))
+    not is_flock or line.trim_suffix("-bot").count("-") == line.count("??-")
+  })
+}
+
+test "nothing panics or leaks, whatever players type and however they come and go" (seed: u32) {
+  var state = Lobby {}, tx = Tx.for_test(), rng = random.new(seed), codes = List<Text>()
+  names: List<Name> = ["ann", "bob", "cy"]
+  var ids = names.map(name => state.arrive(edit tx, name))
+  for _ in 0..400 {
+    who = rng.below(ids.size)
+    state.type_line(edit tx, ids[who], random_line(edit rng, codes)) catch _ {}
+    if rng.below(20) == 0 {
+      _ = tasks.sleep(1m)
+      for name in state.overdue_rooms(1m) { state.keep_time(edit tx, name, 1m) }
+    }
+
+    for at, name in names {
+      outbox = state.take_outbox(ids[at])
+      expect shows_only_own_warmth(outbox.text)
+      if outbox.text.cut_text("come back and type: ").1 is some(rest) {
+        codes.push(rest.cut('\n').0)
+      }
+
+      if outbox.is_last or rng.below(200) == 0 {
+        state.disconnect(edit tx, ids[at])
+        ids[at] = state.arrive(edit tx, name)
+      }
+    }
+  }
+
+  for id in ids { state.disconnect(edit tx, id) }
+
+  _ = tasks.sleep(30m)
+  for name in state.overdue_rooms(1m) { state.keep_time(edit tx, name, 1m) }
+
+  expect state.rooms.is_empty() and state.clients.is_empty()
 }

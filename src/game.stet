@@ -35,6 +35,9 @@ pub type Game {
 }
   claim @birds.size == bird_count and @winds.size == round_count
   claim @round <= round_count and @turn < @player_count
+  claim if @offer is some(offer) {
+    are_neighbors(@huddle.cells[offer.asker], @huddle.cells[offer.asked])
+  }
 
 // To agree to an offer, the other owner asks for the same swap from their own side.
 pub type Action =
@@ -185,9 +188,31 @@ pub fn Game.play(edit self, seat: Seat, action: Action) -> Outcome fails Refusal
   // An offer is only ever what the asker's owner has just asked for, so it can't outlast its
   // answer.
   claim if succeeds and @offer is some(offer) {
-    action == :swap(offer.asker, offer.asked)
-      and @birds[offer.asker].owner == seat
-      and are_neighbors(@huddle.cells[offer.asker], @huddle.cells[offer.asked])
+    action == :swap(offer.asker, offer.asked) and @birds[offer.asker].owner == seat
+  }
+
+  // A swap is between neighbors, and one that both owners have named does happen.
+  claim if succeeds and action is :swap(mine, other) {
+    are_neighbors((old @huddle).cells[mine], (old @huddle).cells[other])
+  }
+
+  claim if not (old self).is_over()
+      and old @offer is some(offer)
+      and seat == (old @birds)[offer.asked].owner
+      and action == :swap(offer.asked, offer.asker) {
+    succeeds
+      and @huddle.cells[offer.asker] == (old @huddle).cells[offer.asked]
+      and @huddle.cells[offer.asked] == (old @huddle).cells[offer.asker]
+  }
+
+  // A bird that shuffles has a way there with no gap that's too narrow, and the rest stay in one
+  // piece while it's on its way.
+  claim if succeeds and action is :shuffle(bird, to) {
+    @huddle.cells[bird] == to
+      and huddle.is_one_piece((old @huddle).cells.without(bird))
+      and any route: List<Cell> {
+        huddle.is_walk((old @huddle).cells, bird, route) and route.last() == to
+      }
   }
 
   // The player who is awaited can always move the game on without moving a bird.
@@ -196,6 +221,17 @@ pub fn Game.play(edit self, seat: Seat, action: Action) -> Outcome fails Refusal
       and action == (old self).default_action() {
     succeeds and @huddle.cells == (old @huddle).cells
   }
+
+  // Every action but asking uses up a turn, and the last turn of a round ends it.
+  claim if succeeds and result.deed is not :asked(_) {
+    if old @turn + 1 < old @player_count {
+      @round == old @round and @turn == old @turn + 1
+    } else {
+      @round == old @round + 1 and @turn == 0
+    }
+  }
+
+  claim @winds == old @winds and @player_count == old @player_count
 
   // Warmth is lost only as a round ends, and then by where each bird stood and the round's wind.
   claim if @round == old @round { @birds == old @birds }
@@ -231,6 +267,8 @@ spec fn is_chilled(before: [Bird], after: [Bird], stood: Huddle, wind: Wind) -> 
 }
 
 fn Game.take_turn(edit self, seat: Seat, action: Action) -> Deed fails Refusal {
+  require @offer is none
+
   match action {
     :shuffle(bird, to) => {
       if @birds[bird].owner != seat { fail Refusal.not_your_bird }

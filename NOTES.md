@@ -21,3 +21,26 @@ SPEC.md is a short brief, so each of these was decided here.
 5. Nobody moves my bird but me, and it's swapped only if I agreed to that very swap.
 6. Every surviving egg scores, and there's a bonus only if the whole colony does well.
 7. A player who is silent, slow or gone can't hold up my game for long.
+
+## Other rules that a player would notice
+The game's own rules, with their numbers, are what the `rules` command prints (src/help.stet).
+- There are always twelve birds, shared equally. Every flock has the same total warmth, and each
+  bird starts with 41 to 89. Nobody starts with two more birds in the middle than another player.
+- Each round begins one seat further on. With two players, that gives each two turns running.
+- The storm's strength follows the same course in every game. Its direction is random, and changes
+  by at most a sixth of a circle in a round. Players see one round ahead.
+- A bird can't shuffle into a hollow that the huddle encloses.
+- There's no `yes`. Agreeing names both birds, so that a late answer can't accept a different swap.
+- Players who tie share the win, and nobody wins with no points.
+- A name, for a player or a room, is 1 to 16 letters or digits, and case is ignored. A player's name
+  only has to be unique in their room. A bad first line or a wrong rejoin code closes the connection.
+- Anyone in a room may add a bot or start the game. Nobody can join once it has begun.
+- A player who runs out of time passes, or refuses the swap. One who is cut off gets 15 seconds for
+  each turn, and can come back with the code that they were given. One who leaves can't come back,
+  and their birds stand still and refuse every swap, but still score.
+- A game with nobody connected stands still, and is given up after 30 minutes. The oldest such game
+  goes sooner if there are 2,000 rooms and someone opens another.
+- The server takes 1,000 connections. A line is at most 256 bytes, with no control characters. After
+  a burst of 50 lines, a client is slowed to ten a second.
+- A client is dropped if it takes a minute to give its name, is silent for an hour, or falls 64 KB
+  behind in reading.

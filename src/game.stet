@@ -130,6 +130,13 @@ pub fn Game.view(self, seat: Seat) -> View {
     result.birds[id].warmth == if bird.owner == seat { some(bird.warmth) } else { none }
   }
 
+  // Scores are worked out from these.
+  claim every id, bird in @birds {
+    result.birds[id].owner == bird.owner
+      and result.birds[id].has_egg == (bird.warmth > 0)
+      and result.birds[id].turns_in_the_wind == bird.turns_in_the_wind
+  }
+
   View {
     seat,
     player_count: @player_count,
@@ -219,7 +226,7 @@ pub fn Game.play(edit self, seat: Seat, action: Action) -> Outcome fails Refusal
   claim if not (old self).is_over()
       and seat == (old self).awaited()
       and action == (old self).default_action() {
-    succeeds and @huddle.cells == (old @huddle).cells
+    succeeds and result.deed is not :asked(_) and @huddle.cells == (old @huddle).cells
   }
 
   // Every action but asking uses up a turn, and the last turn of a round ends it.

@@ -46,8 +46,14 @@ pub fn storm(edit rng: random.Rng) -> List<Wind> {
 
 // Most of the ice has snow on it, but one cell in seven is bare. No two of those touch.
 pub fn is_bare_ice(huddle: Huddle, cell: Cell) -> Bool {
+  claim result == is_bare(cell, huddle.drift)
+
   ground = cell.plus(huddle.drift)
   (ground.column + 3 * ground.row).floor_mod(7) == 0
+}
+
+spec fn is_bare(cell: Cell, drift: Cell) -> Bool {
+  (cell.column + drift.column + 3 * (cell.row + drift.row)) % 7 == 0
 }
 
 // How much of the wind reaches a cell, from 0 to 4. A bird straight upwind of it blocks 2, and one
@@ -67,18 +73,52 @@ fn gap(huddle: Huddle, cell: Cell, side: Direction) -> Int {
 
 // A bird takes a turn in the wind when nobody stands straight upwind of it.
 pub fn is_in_the_wind(huddle: Huddle, cell: Cell, from: Direction) -> Bool {
+  claim result == is_open(huddle.cells, cell, from)
+
   not huddle.cells.has(cell.step(from))
+}
+
+// No bird stands next to the cell on that side.
+pub spec fn is_open(cells: [Cell], cell: Cell, side: Direction) -> Bool {
+  every other in cells {
+    other.column != cell.column + side.columns or other.row != cell.row + side.rows
+  }
 }
 
 // The warmth that a bird in this cell loses in one round. Each neighbor shares its heat, which
 // saves 1 on that side.
 pub fn heat_loss(huddle: Huddle, cell: Cell, wind: Wind) -> Int {
+  claim result == loss_by_the_rules(huddle, cell, wind)
+
   // Nobody gains warmth, and nobody loses more than 20 at once.
   claim 0 <= result <= 20
 
   open_sides = Direction.all.count(side => not huddle.cells.has(cell.step(side)))
   underfoot = if is_bare_ice(huddle, cell) { bare_ice_loss } else { 0 }
   wind.strength.bite * exposure(huddle, cell, wind.from) + open_sides + underfoot
+}
+
+// What the `rules` command tells players, one side of the bird at a time. It has its own numbers
+// and calls none of the code above, so that one slip can't change both.
+pub spec fn loss_by_the_rules(huddle: Huddle, cell: Cell, wind: Wind) -> Int {
+  through_sides = Direction.all.sum(side => {
+    if is_open(huddle.cells, cell, side) { 1 + wind_through(side, wind) } else { 0 }
+  })
+
+  through_sides + if is_bare(cell, huddle.drift) { 2 } else { 0 }
+}
+
+// The wind takes 2 through the side that faces it, and 1 through each side next to that. A gale
+// doubles this, and a blizzard triples it.
+spec fn wind_through(side: Direction, wind: Wind) -> Int {
+  facing = Cell { column: wind.from.columns, row: wind.from.rows }
+  is_aslant = are_neighbors(Cell { column: side.columns, row: side.rows }, facing)
+  share = if side == wind.from { 2 } else if is_aslant { 1 } else { 0 }
+  match wind.strength {
+    :breeze => share
+    :gale => 2 * share
+    :blizzard => 3 * share
+  }
 }
 
 // It makes no difference which bird stands where, as long as the same cells are taken.

@@ -37,3 +37,24 @@ test "the wind never swings by more than a sixth of a circle" (seed: u32) {
     expect [last.turned(-1), last, last.turned(1)].has(winds[round].from)
   }
 }
+
+// The claims take each direction's offset from its table, so this is what ties it to its name.
+test "each wind hits the side that it's named for" {
+  (from, windward) = each(
+    (Direction.northwest, 1),
+    (:northeast, 2),
+    (:west, 4),
+    (:east, 6),
+    (:southwest, 8),
+    (:southeast, 9),
+  )
+
+  cells = drawn(block).cells
+  expect cells[5].step(from) == cells[windward]
+  expect from.title.replace("-", "") == from.name
+}
+
+test "every storm builds in the same way" (seed: u32) {
+  var rng = random.new(seed)
+  expect storm(edit rng).map(wind => wind.strength.bite) == [1, 1, 2, 2, 1, 2, 2, 3, 2, 3, 3, 2]
+}

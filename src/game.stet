@@ -115,11 +115,23 @@ pub fn Game.is_over(self) -> Bool { @round == round_count }
 
 // The player who has to act next. Each round begins one seat further on.
 pub fn Game.awaited(self) -> Seat {
+  claim is_awaited(self, result)
+
   if @offer is some(offer) { @birds[offer.asked].owner } else { (@round + @turn) % @player_count }
+}
+
+spec fn is_awaited(game: Game, seat: Seat) -> Bool {
+  if game.offer is some(offer) {
+    game.birds[offer.asked].owner == seat
+  } else {
+    seat == (game.round + game.turn) % game.player_count
+  }
 }
 
 // What's done for a player who doesn't act in time. It never moves a bird.
 pub fn Game.default_action(self) -> Action {
+  claim result is :pass | :decline
+
   if @offer is none { :pass } else { :decline }
 }
 
@@ -187,6 +199,15 @@ pub fn Game.play(edit self, seat: Seat, action: Action) -> Outcome fails Refusal
   claim if fails { identical(self, old self) }
   claim every bird in 0..bird_count { @birds[bird].owner == (old @birds)[bird].owner }
 
+  // Nobody acts out of turn or after the last round, and only the owner who was asked can answer.
+  claim if succeeds { old @round < 12 and is_awaited(old self, seat) }
+  claim if succeeds and old @offer is some(offer) {
+    @offer is none and (action is :decline or action == :swap(offer.asked, offer.asker))
+  }
+
+  // What everyone is told is what the player chose, and what happened.
+  claim if succeeds { is_true_account(old self, self, seat, action, result.deed) }
+
   // A bird only changes its place in the huddle by its owner's choice.
   claim every bird in 0..bird_count {
     if @huddle.cells[bird] != (old @huddle).cells[bird] { is_chosen(old self, seat, action, bird) }
@@ -198,9 +219,19 @@ pub fn Game.play(edit self, seat: Seat, action: Action) -> Outcome fails Refusal
     action == :swap(offer.asker, offer.asked) and @birds[offer.asker].owner == seat
   }
 
-  // A swap is between neighbors, and one that both owners have named does happen.
+  // A swap is between neighbors. Any neighbor can be asked, and a swap that both owners have named
+  // does happen.
   claim if succeeds and action is :swap(mine, other) {
     are_neighbors((old @huddle).cells[mine], (old @huddle).cells[other])
+  }
+
+  claim if not (old self).is_over()
+      and old @offer is none
+      and action is :swap(mine, other)
+      and is_awaited(old self, seat)
+      and (old @birds)[mine].owner == seat
+      and are_neighbors((old @huddle).cells[mine], (old @huddle).cells[other]) {
+    succeeds
   }
 
   claim if not (old self).is_over()
@@ -238,6 +269,7 @@ pub fn Game.play(edit self, seat: Seat, action: Action) -> Outcome fails Refusal
     }
   }
 
+  claim if succeeds and result.deed is :asked(_) { @round == old @round and @turn == old @turn }
   claim @winds == old @winds and @player_count == old @player_count
 
   // Warmth is lost only as a round ends, and then by where each bird stood and the round's wind.
@@ -264,6 +296,27 @@ spec fn is_chosen(game: Game, seat: Seat, action: Action, bird: Int) -> Bool {
     :swap(mine, other) => (is_own and (bird == mine or bird == other))
       or (bird == other and game.offer == Offer { asker: other, asked: mine })
     :decline | :pass => false
+  }
+}
+
+spec fn is_true_account(before: Game, after: Game, seat: Seat, action: Action, deed: Deed) -> Bool {
+  (was, now) = (before.huddle.cells, after.huddle.cells)
+  match deed {
+    :shuffled(bird, _) => action is :shuffle(moved, to)
+      and moved == bird
+      and now == was.with_item_at(bird, to)
+      and after.offer is none
+    :asked(offer) => action == :swap(offer.asker, offer.asked)
+      and before.birds[offer.asked].owner != seat
+      and now == was
+      and after.offer == offer
+    :swapped(offer) => (before.offer == offer or action == :swap(offer.asker, offer.asked))
+      and now == was
+        .with_item_at(offer.asker, was[offer.asked])
+        .with_item_at(offer.asked, was[offer.asker])
+      and after.offer is none
+    :declined(offer) => action is :decline and before.offer == offer and now == was
+    :passed => action is :pass and now == was and after.offer is none
   }
 }
 

@@ -51,7 +51,7 @@ test "a player moves only their own birds, and only in their turn" {
 test "a swap waits for the other owner to name the same two birds" {
   var game = three_rows()
   expect game.play(0, :swap(1, 5)).deed == :asked(Offer { asker: 1, asked: 5 })
-  expect game.play(each(0, 2), :swap(5, 1)) fails :not_your_turn
+  expect game.play(each(0, 2), each(Action.swap(5, 1), :decline)) fails :not_your_turn
   expect game.play(1, each(Action.swap(5, 2), :swap(4, 1), :swap(1, 5), :pass)) fails :answer_first
   expect game.huddle == drawn(block)
 

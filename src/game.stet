@@ -282,6 +282,32 @@ pub fn Game.play(edit self, seat: Seat, action: Action) -> Outcome fails Refusal
     }
   }
 
+  // A bird earns a turn in the wind by keeping its egg through a round with nobody upwind of it.
+  claim if @round != old @round {
+    is_credited(old @birds, @birds, @huddle.cells, @winds[old @round])
+  }
+
+  // The huddle creeps one cell downwind as each round ends, and at no other time.
+  claim if @round == old @round {
+    @huddle.drift == (old @huddle).drift
+  } else {
+    from = @winds[old @round].from
+    @huddle.drift.column == (old @huddle).drift.column - from.columns
+      and @huddle.drift.row == (old @huddle).drift.row - from.rows
+  }
+
+  // A gust is reported as each round ends. It gives each place's whole loss, even where the bird
+  // had less than that left, since anything else would give its warmth away.
+  claim if succeeds { (result.gust is none) == (@round == old @round) }
+  claim every stood: Huddle {
+    if succeeds
+        and result.gust is some(gust)
+        and stood.cells == @huddle.cells
+        and stood.drift == (old @huddle).drift {
+      is_true_report(gust, old @birds, @birds, stood, @winds[old @round])
+    }
+  }
+
   if @is_over() { fail Refusal.game_over }
   if seat != @awaited() { fail Refusal.not_your_turn }
   deed = if @offer is some(offer) { @answer(offer, action) } else { @take_turn(seat, action) }
@@ -322,8 +348,41 @@ spec fn is_true_account(before: Game, after: Game, seat: Seat, action: Action, d
 
 spec fn is_chilled(before: [Bird], after: [Bird], stood: Huddle, wind: Wind) -> Bool {
   before.size == bird_count and after.size == bird_count and every bird in 0..bird_count {
-    after[bird].warmth == max(before[bird].warmth - heat_loss(stood, stood.cells[bird], wind), 0)
+    loss = weather.loss_by_the_rules(stood, stood.cells[bird], wind)
+    after[bird].warmth == max(before[bird].warmth - loss, 0)
   }
+}
+
+spec fn is_credited(before: [Bird], after: [Bird], cells: [Cell], wind: Wind) -> Bool {
+  before.size == bird_count
+    and after.size == bird_count
+    and cells.size == bird_count
+    and every bird in 0..bird_count {
+      has_earned = after[bird].warmth > 0 and weather.is_open(cells, cells[bird], wind.from)
+      after[bird].turns_in_the_wind
+        == before[bird].turns_in_the_wind + if has_earned { 1 } else { 0 }
+    }
+}
+
+// The lost eggs are in the order of their ids, and not of how cold their birds were.
+spec fn is_true_report(
+  gust: Gust,
+  before: [Bird],
+  after: [Bird],
+  stood: Huddle,
+  wind: Wind,
+) -> Bool {
+  before.size == bird_count
+    and after.size == bird_count
+    and gust.wind == wind
+    and gust.losses.size == bird_count
+    and every bird in 0..bird_count {
+      gust.losses[bird] == weather.loss_by_the_rules(stood, stood.cells[bird], wind)
+    }
+    and every bird in 0..bird_count {
+      gust.lost_eggs.has(bird) == (before[bird].warmth > 0 and after[bird].warmth == 0)
+    }
+    and every at in 1..gust.lost_eggs.size { gust.lost_eggs[at - 1] < gust.lost_eggs[at] }
 }
 
 fn Game.take_turn(edit self, seat: Seat, action: Action) -> Deed fails Refusal {
@@ -387,6 +446,8 @@ fn Game.end_turn(edit self) -> Gust? {
 fn blow(edit birds: List<Bird>, stood: Huddle, wind: Wind) -> Gust {
   require birds.size == bird_count
   claim is_chilled(old birds, birds, stood, wind)
+  claim is_credited(old birds, birds, stood.cells, wind)
+  claim is_true_report(result, old birds, birds, stood, wind)
   claim every id in 0..bird_count { birds[id].owner == (old birds)[id].owner }
 
   losses = stood.cells.map(cell => heat_loss(stood, cell, wind))

@@ -1,4 +1,6 @@
 // One game: whose turn it is, what a turn may do, and what the wind does after each round.
+part secrecy
+
 import random
 import ./hex { Cell, are_neighbors }
 import ./huddle { BirdId, Huddle, bird_count }
@@ -167,30 +169,6 @@ fn Bird.seen_by(self, seat: Seat) -> SeenBird {
     turns_in_the_wind: @turns_in_the_wind,
     warmth: if @owner == seat { @warmth } else { none },
   }
-}
-
-// If two games differ only in how warm other players' birds are, a player can't tell them apart.
-pub proof fn warmth_is_hidden(a: Game, b: Game, seat: Seat) {
-  require differ_only_in_secrets(a, b, seat)
-
-  claim a.view(seat) == b.view(seat) and a.awaited() == b.awaited()
-}
-
-// Whether a bird still has its egg is no secret.
-spec fn differ_only_in_secrets(a: Game, b: Game, seat: Seat) -> Bool {
-  a.player_count == b.player_count
-    and a.huddle == b.huddle
-    and a.winds == b.winds
-    and a.round == b.round
-    and a.turn == b.turn
-    and a.offer == b.offer
-    and every id in 0..bird_count {
-      (one, other) = (a.birds[id], b.birds[id])
-      one.owner == other.owner
-        and one.turns_in_the_wind == other.turns_in_the_wind
-        and (one.warmth > 0) == (other.warmth > 0)
-        and (one.owner != seat or one.warmth == other.warmth)
-    }
 }
 
 // Every change to a game goes through here.

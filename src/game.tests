@@ -116,8 +116,11 @@ test "no answer to any action gives away another player's warmth" (seed: u32) {
   }
 }
 
-type Answer = done(Outcome) | refused(Refusal)
+test "a lost egg doesn't tell how much warmth its bird had left" {
+  var one = three_rows(), other = three_rows()
+  (one.birds[0].warmth, one.birds[8].warmth) = (12, 9)  // just what the wind is about to take
+  (other.birds[0].warmth, other.birds[8].warmth) = (each(1, 5, 11), each(1, 8))
+  for _ in 0..3 { expect one.wait_out_turn() == other.wait_out_turn() }
 
-fn Game.answer_to(edit self, seat: Seat, action: Action) -> Answer {
-  Answer.done(@play(seat, action) catch refusal { return :refused(refusal) })
+  expect one.view(1) == other.view(1) and not one.view(1).birds[0].has_egg
 }

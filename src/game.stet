@@ -145,11 +145,19 @@ pub fn Game.view(self, seat: Seat) -> View {
   }
 
   // Scores are worked out from these.
+  claim result.player_count == @player_count
   claim every id, bird in @birds {
     result.birds[id].owner == bird.owner
       and result.birds[id].has_egg == (bird.warmth > 0)
       and result.birds[id].turns_in_the_wind == bird.turns_in_the_wind
   }
+
+  // The board is drawn from these. A player is shown this round's wind, and at most one more.
+  claim result.seat == seat
+    and result.huddle == @huddle
+    and result.round == @round
+    and result.offer == @offer
+  claim result.forecast == @winds[@round..min(@round + 2, 12)]
 
   View {
     seat,

@@ -1,5 +1,5 @@
 // Scores a game, from what everyone can see.
-import ./game { Seat }
+import ./game { Seat, max_players }
 import ./view { SeenBird, View }
 
 pub const points_per_egg = 10
@@ -24,6 +24,11 @@ pub fn of(birds: [SeenBird], seat: Seat) -> Score {
       birds.sum(bird => if bird.owner == seat { bird.turns_in_the_wind } else { 0 })
     }
 
+  // The other two columns of the standings.
+  claim result.eggs == birds.count(bird => bird.owner == seat and bird.has_egg)
+  claim result.turns_in_the_wind
+    == birds.sum(bird => if bird.owner == seat { bird.turns_in_the_wind } else { 0 })
+
   // Helping the colony never costs points.
   claim result.bonus >= 0
 
@@ -35,6 +40,15 @@ pub fn of(birds: [SeenBird], seat: Seat) -> Score {
 
 // Returns the seats with the most points. Nobody wins with none.
 pub fn winners(seen: View) -> List<Seat> {
+  claim every seat in 0..max_players {
+    result.has(seat)
+      == (seat < seen.player_count
+        and of(seen.birds, seat).points > 0
+        and every rival in 0..seen.player_count {
+          of(seen.birds, rival).points <= of(seen.birds, seat).points
+        })
+  }
+
   points = List.filled_by(seen.player_count, seat => of(seen.birds, seat).points)
   List
     .filled_by(seen.player_count, seat => Seat(seat))

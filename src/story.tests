@@ -34,3 +34,23 @@ test "the ending gives the points and the winners" {
     bob and cy share the win.
     """
 }
+
+test "the ending says so when there's no bonus, and when one player wins or none does" {
+  var seen = bobs_view()
+  for id in [2, 3, 8] { seen.birds[id].has_egg = false }
+
+  expect ending(seen, names) == """
+
+    The storm is over.
+    The colony has 8 of its 12 eggs: too few for the bonus, which needs 9.
+      eggs  turns in the wind  bonus  points
+         1                  2      0      10  ann
+         4                  2      0      40  bob
+         3                  2      0      30  cy
+    bob wins.
+    """
+
+  for edit bird in seen.birds { bird.has_egg = false }
+
+  expect ending(seen, names).ends_with("\nNobody wins.")
+}

@@ -1,3 +1,4 @@
+import clock { FakeRandom }
 import random
 import ./drawings { block, drawn }
 import ./game { PlayerCount }
@@ -8,7 +9,7 @@ import ./weather { Wind }
 // fails the test.
 fn play_out(player_count: PlayerCount, seed: Int, idlers: Int) -> View {
   var rng = random.new(seed)
-  var played = game.deal(player_count, edit rng)
+  var played = with Random = FakeRandom { seed: rng.next() } { game.deal(player_count, edit rng) }
   while not played.is_over() {
     seat = played.awaited()
     _ = played.play(

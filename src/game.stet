@@ -72,12 +72,19 @@ pub data Gust { wind: Wind, losses: List<Int>, lost_eggs: List<BirdId> }
 pub data Outcome { deed: Deed, gust: Gust? }
 
 // Seat 0 has the first few birds, seat 1 the next few, and so on. They all have the same warmth in
-// total, but it's shared out at random.
+// total, but it's shared out at random. That mustn't come from `rng`, whose numbers can be
+// predicted from others that it gives, and so from the huddle and the storm that everyone sees.
 pub fn deal(player_count: PlayerCount, edit rng: random.Rng) -> Game {
+  claim result.player_count == player_count
+    and result.round == 0
+    and result.turn == 0
+    and result.offer is none
+
   flock_size = bird_count / player_count
   var birds = List<Bird>()
   for owner in 0..player_count {
-    shifts = List.filled_by(flock_size, _ => rng.between(-max_warmth_shift, max_warmth_shift))
+    shifts =
+      List.filled_by(flock_size, _ => Random.below(2 * max_warmth_shift + 1) - max_warmth_shift)
     for at, shift in shifts {
       birds.push(Bird { owner, warmth: average_warmth + shift - shifts[(at + 1) % flock_size] })
     }

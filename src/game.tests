@@ -21,8 +21,33 @@ test "everyone is dealt as many birds, and as much warmth" (player_count: Player
     flock = game.birds.filter(bird => bird.owner == seat)
     expect flock.size * player_count == bird_count
     expect flock.sum(bird => bird.warmth) == flock.size * average_warmth
-    expect flock.all(bird => bird.warmth > 20)
+    expect flock.all(bird => 41 <= bird.warmth <= 89 and bird.turns_in_the_wind == 0)
   }
+}
+
+test "nobody starts with two more birds in the middle than another" (
+  player_count: PlayerCount,
+  seed: u32,
+) {
+  var rng = random.new(seed)
+  seen = deal(player_count, edit rng).view(0)
+  cells = seen.huddle.cells
+  in_the_middle = List.filled_by(player_count, seat => {
+    seen.flock(Seat(seat)).count(bird => cells.count(cell => cell.touches(cells[bird])) == 6)
+  })
+
+  expect in_the_middle.sum() == 3
+  expect in_the_middle.all(one => in_the_middle.all(other => one - other <= 1))
+}
+
+test "someone who works out the seed of the huddle and the storm still doesn't know any warmth" {
+  games = List.filled_by(10, _ => {
+    var rng = random.new(7)
+    deal(2, edit rng)
+  })
+
+  expect games.all(game => game.huddle == games[0].huddle and game.winds == games[0].winds)
+  expect games.all(game => games.count(other => other.birds == game.birds) == 1)
 }
 
 test "each round begins one seat further on, and twelve rounds end the game" {

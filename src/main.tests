@@ -2,6 +2,7 @@
 // race can be repeated.
 import tasks
 import server/scenarios { checkpoint, close, send_sigterm, wait, write_bytes }
+import ./screens { codes_in, flocks_revealed }
 
 fn with_server(scenario: fn()) {
   scenarios.run(main, settings: ["--listen", "127.0.0.1:8090"], scenario)
@@ -242,6 +243,65 @@ test "only the code gets a seat back, whatever name is given" with scenarios {
     screen = send("new", "annie\n{rejoin_line(opening)}")
     expect flock_line(screen, " ann (you)") == flock_line(opening, " ann (you)")
     expect send("new", "pass").starts_with("ann stands still.")
+  })
+}
+
+const trio: List<Text> = ["ann", "bob", "cy"]
+
+// Starts a game between those three, and returns all that each was sent.
+fn start_trio() -> List<Text> {
+  var screens = trio.map(name => enter(name))
+  screens[2].add(send("cy", "start"))
+  for seat, name in trio { screens[seat].add(receive(name)) }
+
+  screens
+}
+
+test "through a whole game, each connection is sent its own flock's warmth and its own code"
+    with scenarios {
+  with_server(() => {
+    var screens = start_trio()
+    for round in 0..12 {
+      for turn in 0..3 {
+        seat = (round + turn) % 3
+        screens[seat].add(send(trio[seat], "look\nscore\nmoves a1\nmoves b1\nrooms\npass"))
+      }
+    }
+
+    for seat, name in trio {
+      screens[seat].add(receive(name))
+      expect screens[seat].contains("The storm is over.")
+      expect Set.of(flocks_revealed(screens[seat]).bytes) == Set.of(["ABC"[seat]])
+      expect codes_in(screens[seat]).size == 1
+    }
+
+    expect Set.of(screens.flat_map(screen => codes_in(screen))).size == 3
+  })
+}
+
+test "a code gets back its own seat, and shows nobody else anything" with scenarios {
+  with_server(() => {
+    seat = each(0..3)
+    opening = start_trio()[seat]
+    if each(true, false) { close(trio[seat]) }
+    screen = send("new", "zed\n{rejoin_line(opening)}")
+    expect flocks_revealed(screen) == "ABC"[seat..seat + 1] and codes_in(screen).is_empty()
+    expect flock_line(screen, " (you)") == flock_line(opening, " (you)")
+    for name in trio.filter(name => name != trio[seat]) {
+      news = receive(name).trim_prefix("* {trio[seat]} has lost their connection.\n").trim()
+      expect news == "* {trio[seat]} is back."
+    }
+  })
+}
+
+test "only the whole code will do, and only in its own room" with scenarios {
+  with_server(() => {
+    code = codes_in(start_pair())[0]
+    _ = send("cy", "cy\njoin berg\nbot\nstart")
+    guess = each("floe {code[..31]}", "floe {code[1..]}", "floe {code}0", "berg {code}")
+    expect send("thief", "ann\nrejoin {guess}")
+      .ends_with("No seat has that code. The game may be over.\n")
+    expect receive("ann") == "" and receive("cy") == ""
   })
 }
 

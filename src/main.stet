@@ -7,8 +7,13 @@ import net
 import shared_state
 import tasks
 import server/listener
+import ./game { Game }
 import ./lobby { Shared }
+import ./room { Room }
 import ./talk
+
+// Warmth leaves a game only in a view. Each of these three has a claim about whose view it takes.
+claim never uses Game.view except [Room.show, Room.action_for, Room.bot_action]
 
 type TurnTime = Duration where it >= 1s
 

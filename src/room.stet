@@ -5,7 +5,7 @@ import sha256
 import ./board
 import ./bot
 import ./command { Move, Name, RoomCommand }
-import ./game { Action, Game, PlayerCount, Refusal, Seat, max_players }
+import ./game { Action, Deed, Game, Gust, PlayerCount, Refusal, Seat, max_players }
 import ./huddle { BirdId }
 import ./lobby { ClientId }
 import ./story
@@ -22,6 +22,16 @@ pub data Refused { reason: Text }
 
 // Something for one client to be sent.
 pub data Notice { to: ClientId, text: Text }
+
+// Something that's drawn for each player from their own view of the game.
+type Screen =
+  | board
+  | prompt
+  | standings
+  | moves(bird: Text)
+  | deed(actor: Seat, done: Deed)
+  | gust(read Gust)
+  | ending
 
 // A player who is `away` has lost their connection in a game, and may come back. The birds of one
 // who is `gone` stand still for the rest of it.
@@ -62,8 +72,26 @@ pub fn Room.summary(self) -> Text {
 fn Room.names(self) -> List<Text> { @players.map(player => copy player.name) }
 
 fn Room.seat_of(self, client: ClientId) -> Seat {
+  claim @is_seated(client, result)
+
   at = @players.find_where(player => player.presence == :here(client))
   Seat(at else panic("the lobby knows who is in which room"))
+}
+
+spec fn Room.is_seated(self, client: ClientId, seat: Int) -> Bool {
+  0 <= seat < @players.size and @players[seat].presence == :here(client)
+}
+
+// The text is on its way to whoever has that seat, if they're connected, and to nobody else.
+spec fn has_told(before: Room, after: Room, seat: Int, text: [u8]) -> Bool {
+  if before.players.get(seat)?.presence is some(:here(client)) {
+    after.notices.size == before.notices.size + 1
+      and before.notices.is_prefix_of(after.notices)
+      and after.notices[before.notices.size].to == client
+      and after.notices[before.notices.size].text == text
+  } else {
+    after.notices == before.notices
+  }
 }
 
 fn Room.tell(edit self, seat: Int, text: Str) {
@@ -72,6 +100,27 @@ fn Room.tell(edit self, seat: Int, text: Str) {
 
 fn Room.announce(edit self, text: Str) {
   for seat in 0..@players.size { @tell(seat, text) }
+}
+
+// The only way that anything drawn from a view reaches a player. main.stet rules out the others.
+fn Room.show(edit self, seat: Seat, screen: Screen) {
+  claim old @game is some(current)
+    and has_told(old self, self, seat, draw(current.view(seat), (old self).names(), screen))
+
+  @tell(seat, draw(@playing().view(seat), @names(), screen))
+}
+
+fn draw(seen: View, names: [Text], screen: Screen) -> Text {
+  match screen {
+    :board => board.show(seen, names)
+    :prompt => story.prompt(seen)
+    :standings => story.standings(seen, names)
+    :moves(name) =>
+      board.moves(seen, bird_named(seen, name) catch refused { return refused.reason })
+    :deed(actor, done) => story.deed(seen, names, actor, done)
+    :gust(blown) => story.gust(seen, names, blown)
+    :ending => story.ending(seen, names)
+  }
 }
 
 pub fn Room.join(edit self, client: ClientId, name: Name) fails Refused {
@@ -134,12 +183,16 @@ pub fn Room.rejoin(edit self, client: ClientId, ticket: Ticket) {
   @set_presence(ticket.seat, :here(client))
   @announce("* {@players[ticket.seat].name} is back.")
   if @game is none { return }
-  @tell(ticket.seat, board.show(@playing().view(ticket.seat), @names()))
+  @show(ticket.seat, :board)
   @prompt(ticket.seat)
 }
 
 pub fn Room.run(edit self, client: ClientId, order: RoomCommand) fails Refused {
   seat = @seat_of(client)
+  if @game is none and order is :look | :score | :moves(_) | :play(_) {
+    fail Refused { reason: "The game hasn't begun. Type: start" }
+  }
+
   match order {
     // Nothing else that the server sends begins with <, so talk can't pass for a move or a notice.
     :say(message) => @announce("<{@players[seat].name}> {message}")
@@ -149,13 +202,13 @@ pub fn Room.run(edit self, client: ClientId, order: RoomCommand) fails Refused {
     }
     :start => @start()
     :look => {
-      @tell(seat, board.show(@view(seat), @names()))
+      @show(seat, :board)
       @prompt(seat)
     }
-    :score => @tell(seat, story.standings(@view(seat), @names()))
-    :moves(bird) => @tell(seat, board.moves(@view(seat), bird_named(@view(seat), bird)))
+    :score => @show(seat, :standings)
+    :moves(bird) => @show(seat, :moves(bird))
     :play(move) => {
-      has_new_round = @play(seat, action_for(@view(seat), move)) catch Refusal(reason) {
+      has_new_round = @play(seat, @action_for(client, move)) catch Refusal(reason) {
         fail Refused { reason: story.refusal(reason) }
       }
 
@@ -164,21 +217,17 @@ pub fn Room.run(edit self, client: ClientId, order: RoomCommand) fails Refused {
   }
 }
 
-fn Room.view(self, seat: Seat) -> View fails Refused {
-  if @game is none {
-    fail Refused { reason: "The game hasn't begun. Type: start" }
-  }
-
-  @playing().view(seat)
-}
-
 fn Room.playing(self) -> read Game { @game else panic("a game is being played") }
 
 fn bird_named(seen: View, name: Str) -> BirdId fails Refused {
   board.find_bird(seen, name) else fail Refused { reason: "There's no such bird. Type: look" }
 }
 
-fn action_for(seen: View, move: Move) -> Action fails Refused {
+fn Room.action_for(self, client: ClientId, move: Move) -> Action fails Refused {
+  // Its refusal goes back to the client, so it mustn't depend on any view but theirs.
+  claim before Game.view(_, seat) { @is_seated(client, seat) }
+
+  seen = @playing().view(@seat_of(client))
   match move {
     :shuffle(bird, spot) => {
       to = board.find_spot(seen, spot)
@@ -242,9 +291,8 @@ fn Room.play(edit self, seat: Seat, action: Action) -> Bool fails Refusal {
   edit current = @game else panic("a game is being played")
   outcome = current.play(seat, action)
   for listener in 0..@players.size {
-    seen = @playing().view(Seat(listener))
-    @tell(listener, story.deed(seen, @names(), seat, outcome.deed))
-    if outcome.gust is some(gust) { @tell(listener, story.gust(seen, @names(), gust)) }
+    @show(Seat(listener), :deed(seat, outcome.deed))
+    if outcome.gust is some(gust) { @show(Seat(listener), :gust(gust)) }
   }
 
   outcome.gust is not none
@@ -260,40 +308,40 @@ fn Room.move_on(edit self, has_new_round: Bool) {
     action = match @players[awaited].presence {
       :here(_) | :away => return @wait_for(awaited, shows_everyone)
       :gone => @playing().default_action()
-      :bot => bot.choose(@playing().view(awaited))
+      :bot => @bot_action(awaited)
     }
 
     if @play_for(awaited, action) { shows_everyone = true }
   }
 
-  for seat in 0..@players.size {
-    @tell(seat, story.ending(@playing().view(Seat(seat)), @names()))
-  }
+  for seat in 0..@players.size { @show(Seat(seat), :ending) }
 
   @announce("To play again, type: start")
   @game = none
   @players.retain(player => player.presence is :here(_) | :bot)
 }
 
+// A bot never sees a person's warmth, so its moves can't give that away.
+fn Room.bot_action(self, seat: Seat) -> Action {
+  proved require @players.get(seat)?.presence == :bot
+  claim before Game.view(_, viewer) { viewer == seat }
+
+  bot.choose(@playing().view(seat))
+}
+
 fn Room.wait_for(edit self, awaited: Seat, shows_everyone: Bool) {
   @waiting_since = Clock.monotonic()
   for seat in 0..@players.size {
-    if shows_everyone or seat == awaited {
-      @tell(seat, board.show(@playing().view(Seat(seat)), @names()))
-    }
-
+    if shows_everyone or seat == awaited { @show(Seat(seat), :board) }
     @prompt(Seat(seat))
   }
 }
 
 fn Room.prompt(edit self, seat: Seat) {
   awaited = @playing().awaited()
-  @tell(
-    seat,
-    if seat == awaited {
-      story.prompt(@playing().view(seat))
-    } else {
-      "Waiting for {@players[awaited].name}."
-    },
-  )
+  if seat == awaited {
+    @show(seat, :prompt)
+  } else {
+    @tell(seat, "Waiting for {@players[awaited].name}.")
+  }
 }

@@ -7,6 +7,7 @@ import net
 import shared_state
 import tasks
 import server/listener
+import ./code { Code }
 import ./game { Game }
 import ./lobby { Shared }
 import ./room { Room }
@@ -14,6 +15,10 @@ import ./talk
 
 // Warmth leaves a game only in a view. Each of these three has a claim about whose view it takes.
 claim never uses Game.view except [Room.show, Room.action_for, Room.bot_action]
+
+// A code gets a seat, with its warmth and its moves. This one claims to tell only the seat's
+// holder.
+claim never uses Code.expose except [Room.give_code]
 
 type TurnTime = Duration where it >= 1s
 

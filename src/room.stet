@@ -1,9 +1,8 @@
 // A room, where a few players gather, talk and play one game after another.
-import codec
 import random
-import sha256
 import ./board
 import ./bot
+import ./code { Code }
 import ./command { Move, Name, RoomCommand }
 import ./game { Action, Deed, Game, Gust, PlayerCount, Refusal, Seat, max_players }
 import ./huddle { BirdId }
@@ -38,7 +37,7 @@ type Screen =
 type Presence = here(ClientId) | away | gone | bot
 
 // Only `code` gets a seat back. Anyone can give any name, and a seat shows its birds' warmth.
-type Player { name: Text, presence: Presence, code: Text? = none }
+type Player { name: Text, presence: Presence, code: Code? = none }
 
 // A player's position in `players` is their seat. `notices` collects what players have to be told,
 // until the lobby delivers it. `waiting_since` is when the awaited player was prompted, or when
@@ -124,11 +123,19 @@ fn draw(seen: View, names: [Text], screen: Screen) -> Text {
 }
 
 pub fn Room.join(edit self, client: ClientId, name: Name) fails Refused {
+  // A newcomer gets a new seat, with a new code.
+  claim if succeeds {
+    @players.size == (old @players).size + 1
+      and @is_seated(client, @players.size - 1)
+      and last Code.new returned fresh
+      and @players[@players.size - 1].code == fresh
+  }
+
   if @names().has(name) {
     fail Refused { reason: "Someone in that room already has your name." }
   }
 
-  @add(Player { name, presence: :here(client), code: codec.hex(Random.bytes(16)) })
+  @add(Player { name, presence: :here(client), code: Code.new() })
   @tell(@seat_of(client), "Wait for friends or type bot to add a computer player. Then type start.")
 }
 
@@ -169,10 +176,19 @@ fn Room.set_presence(edit self, seat: Seat, presence: Presence) {
 // Only the right code makes one of these. `holder` is the connection that has the seat now.
 pub check Ticket { seat: Seat, pub holder: ClientId? }
 
-pub fn Room.check_code(self, code: Str) -> Ticket? {
-  seat = try @players.find_where(
-    player => player.code is some(own) and sha256.constant_time_eq(own, code)
-  )
+spec fn has_code(player: Player, guess: Str) -> Bool {
+  player.code is some(own) and own.matches(guess)
+}
+
+pub fn Room.check_code(self, guess: Str) -> Ticket? {
+  claim (result is not none) == any player in @players { has_code(player, guess) }
+  claim if result is some(ticket) {
+    ticket.seat < @players.size
+      and has_code(@players[ticket.seat], guess)
+      and every client: ClientId { (ticket.holder == client) == @is_seated(client, ticket.seat) }
+  }
+
+  seat = try @players.find_where(player => player.code is some(own) and own.matches(guess))
   Ticket {
     seat: Seat(seat),
     holder: if @players[seat].presence is :here(client) { client } else { none },
@@ -248,12 +264,25 @@ fn Room.start(edit self) fails Refused {
   @game = game.deal(player_count, edit rng)
   for seat in 0..player_count {
     @tell(seat, "The storm begins. Your birds have the letter {board.letter(seat)}.")
-    if @players[seat].code is some(code) {
-      @tell(seat, "If you're cut off, come back and type: rejoin {@name} {code}")
-    }
+    @give_code(seat)
   }
 
   @move_on(has_new_round: true)
+}
+
+// The only way that a code reaches a player. main.stet rules out the others.
+fn Room.give_code(edit self, seat: Seat) {
+  claim if (old @players).get(seat)?.code is some(own) {
+    has_told(old self, self, seat, how_to_rejoin(@name, own))
+  } else {
+    @notices == old @notices
+  }
+
+  if @players[seat].code is some(own) { @tell(seat, how_to_rejoin(@name, own)) }
+}
+
+fn how_to_rejoin(room: Name, own: Code) -> Text {
+  "If you're cut off, come back and type: rejoin {room} {own.expose()}"
 }
 
 pub fn Room.is_overdue(self, now: MonotonicTime, turn_time: Duration) -> Bool {

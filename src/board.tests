@@ -1,4 +1,6 @@
+import random
 import ./drawings { block, marked }
+import ./game { PlayerCount }
 import ./views { bobs_view, names }
 
 test "the board shows the wind, the birds, the spots, and only the player's own warmth" {
@@ -25,6 +27,18 @@ test "birds and spots are found by the names on the board" {
   expect find_bird(seen, each("b5", "d1", "b", "")) is none
   expect find_spot(seen, 8) == marked(block, '4')
   expect find_spot(seen, each(0, 17, Int.min_value(), Int.max_value())) is none
+}
+
+test "with any number of players, each bird has a name of its own, with its owner's letter" {
+  var rng = random.new(1)
+  player_count: PlayerCount = each(2, 3, 4)
+  seen = game.deal(player_count, edit rng).view(0)
+  for seat in 0..player_count {
+    for at, bird in seen.flock(seat) {
+      name = "{Char("ABCD"[seat])}{at + 1}"
+      expect bird_name(seen, bird) == name and find_bird(seen, name) == bird
+    }
+  }
 }
 
 test "a bird's moves are listed from the warmest spot down" {

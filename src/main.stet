@@ -20,6 +20,10 @@ claim never uses Game.view except [Room.show, Room.action_for, Room.bot_action]
 // holder.
 claim never uses Code.expose except [Room.give_code]
 
+// Birds move only in Game.play. Each of these two has a claim about whose seat it plays for.
+claim never uses Game.play except [Room.play_own, Room.play_for]
+claim never uses Room.play_own except [Room.run]
+
 type TurnTime = Duration where it >= 1s
 
 data Options is cli.Cli {

@@ -96,9 +96,9 @@ fn start_pair() -> Text {
 }
 
 // Has ann ask for each swap with bob until the birds are neighbors, and returns their names.
-fn ask_bob() -> (Text, Text) {
-  for mine in 1..=6 {
-    for other in 1..=6 {
+fn ask_bob(flock_size: Int = 6) -> (Text, Text) {
+  for mine in 1..=flock_size {
+    for other in 1..=flock_size {
       reply = send("ann", "swap a{mine} b{other}")
       if reply.starts_with("ann asks bob") { return ("A{mine}", "B{other}") }
       expect reply == "Those two aren't neighbors.\n"
@@ -136,6 +136,24 @@ test "a swap happens when the other owner names it too" with scenarios {
     place = (before.find_bytes("[{other}]") else panic("it's drawn"))
       - (before.find_bytes("Round") else panic("it's drawn"))
     expect (after.cut_text("Round").1 else "")[place - 5..].starts_with("[{mine}]")
+  })
+}
+
+test "only the owner who was asked can answer, and naming other birds isn't a yes" with scenarios {
+  with_server(() => {
+    _ = start_trio()
+    (mine, other) = ask_bob(flock_size: 4)
+    _ = receive("bob")
+    _ = receive("cy")
+    for answer in ["no", "pass", "swap {other} {mine}"] {
+      for name in ["ann", "cy"] { expect send(name, answer) == "It isn't your turn.\n" }
+    }
+
+    for wrong in ["{other} C1", "{mine} {other}", "{other} {other}"] {
+      expect send("bob", "swap {wrong}").starts_with("You've been asked to swap.")
+    }
+
+    expect send("bob", "no").starts_with("bob refuses.")
   })
 }
 

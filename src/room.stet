@@ -49,6 +49,17 @@ pub type Room {
   notices: List<Notice> = [],
   waiting_since: MonotonicTime,
 }
+  // While a game lasts, nobody changes seats, and only a ticket lets anyone take one over.
+  claim every method except [rejoin, set_presence] {
+    if old @game is not none and @game is not none { has_no_newcomer(old @players, @players) }
+  }
+
+spec fn has_no_newcomer(before: [Player], after: [Player]) -> Bool {
+  after.size == before.size and every seat in 0..after.size {
+    (after[seat].presence == before[seat].presence or after[seat].presence is :away | :gone)
+      and (after[seat].code == before[seat].code or after[seat].code is none)
+  }
+}
 
 pub fn Room.new(name: Name) -> Room { Room { name, waiting_since: Clock.monotonic() } }
 
@@ -196,6 +207,11 @@ pub fn Room.check_code(self, guess: Str) -> Ticket? {
 }
 
 pub fn Room.rejoin(edit self, client: ClientId, ticket: Ticket) {
+  claim @players == (old @players).with_item_at(ticket.seat, Player {
+    ..(old @players)[ticket.seat],
+    presence: :here(client),
+  })
+
   @set_presence(ticket.seat, :here(client))
   @announce("* {@players[ticket.seat].name} is back.")
   if @game is none { return }
@@ -204,6 +220,9 @@ pub fn Room.rejoin(edit self, client: ClientId, ticket: Ticket) {
 }
 
 pub fn Room.run(edit self, client: ClientId, order: RoomCommand) fails Refused {
+  claim before Room.play_own(_, mover, move) { mover == client and order == :play(move) }
+  claim if fails { identical(self, old self) }
+
   seat = @seat_of(client)
   if @game is none and order is :look | :score | :moves(_) | :play(_) {
     fail Refused { reason: "The game hasn't begun. Type: start" }
@@ -223,13 +242,7 @@ pub fn Room.run(edit self, client: ClientId, order: RoomCommand) fails Refused {
     }
     :score => @show(seat, :standings)
     :moves(bird) => @show(seat, :moves(bird))
-    :play(move) => {
-      has_new_round = @play(seat, @action_for(client, move)) catch Refusal(reason) {
-        fail Refused { reason: story.refusal(reason) }
-      }
-
-      @move_on(has_new_round)
-    }
+    :play(move) => @move_on(has_new_round: @play_own(client, move))
   }
 }
 
@@ -242,6 +255,9 @@ fn bird_named(seen: View, name: Str) -> BirdId fails Refused {
 fn Room.action_for(self, client: ClientId, move: Move) -> Action fails Refused {
   // Its refusal goes back to the client, so it mustn't depend on any view but theirs.
   claim before Game.view(_, seat) { @is_seated(client, seat) }
+  claim if succeeds {
+    last Game.view returned seen and is_meant(seen, move, result)
+  }
 
   seen = @playing().view(@seat_of(client))
   match move {
@@ -253,6 +269,20 @@ fn Room.action_for(self, client: ClientId, move: Move) -> Action fails Refused {
     :swap(mine, other) => :swap(bird_named(seen, mine), bird_named(seen, other))
     :decline => :decline
     :pass => :pass
+  }
+}
+
+// The action is of the kind that was typed, with the birds and the spot that were named.
+spec fn is_meant(seen: View, move: Move, action: Action) -> Bool {
+  match move {
+    :shuffle(name, spot) => action is :shuffle(bird, to)
+      and board.find_bird(seen, name) == bird
+      and board.find_spot(seen, spot) == to
+    :swap(my_name, other_name) => action is :swap(mine, other)
+      and board.find_bird(seen, my_name) == mine
+      and board.find_bird(seen, other_name) == other
+    :decline => action is :decline
+    :pass => action is :pass
   }
 }
 
@@ -311,7 +341,27 @@ pub fn Room.keep_time(edit self, now: MonotonicTime, turn_time: Duration) {
   @move_on(has_new_round: @play_for(seat, @playing().default_action()))
 }
 
+// A move that a person typed is made once, and for their own seat.
+fn Room.play_own(edit self, client: ClientId, move: Move) -> Bool fails Refused {
+  claim before Game.play(_, seat, action) {
+    (old self).is_seated(client, seat)
+      and last Room.action_for(_, reader, typed) returned meant
+      and reader == client
+      and typed == move
+      and meant == action
+      and not Game.play called
+  }
+
+  @play(@seat_of(client), @action_for(client, move)) catch Refusal(reason) {
+    fail Refused { reason: story.refusal(reason) }
+  }
+}
+
+// For a person, the server only ever passes or refuses, which moves no bird.
 fn Room.play_for(edit self, seat: Seat, action: Action) -> Bool {
+  proved require @players.get(seat)?.presence == :bot or action is :pass | :decline
+  claim before Game.play(_, actor, played) { actor == seat and played == action }
+
   @play(seat, action) catch _ { panic("the server's own moves are legal") }
 }
 

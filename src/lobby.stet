@@ -41,10 +41,16 @@ pub fn output_key(id: ClientId) -> tasks.Notify { output_added.derive(Int(id)) }
 pub fn Lobby.has_output(self, id: ClientId) -> Bool { @clients.at(id).outbox.text != "" }
 
 pub fn Lobby.take_outbox(edit self, id: ClientId) -> Outbox {
+  claim (old @clients).get(id)?.outbox == result
+
   replace(edit @clients.at_to_edit(id).outbox, Outbox {})
 }
 
 pub fn Lobby.tell(edit self, edit tx: Tx, id: ClientId, text: Str) {
+  claim every other: ClientId {
+    if other != id { @clients.get(other) == (old @clients).get(other) }
+  }
+
   edit outbox = @clients.at_to_edit(id).outbox
   if outbox.is_last { return }
   outbox.is_last = outbox.text.size + text.size > max_outbox_size
@@ -58,6 +64,8 @@ fn Lobby.dismiss(edit self, edit tx: Tx, id: ClientId, text: Str) {
 }
 
 pub fn Lobby.arrive(edit self, edit tx: Tx, name: Name) -> ClientId {
+  claim Int(result) == @arrivals and @arrivals == old @arrivals + 1
+
   @arrivals += 1
   id = ClientId(@arrivals)
   @clients.put(id, Client { name })
@@ -75,6 +83,19 @@ pub fn Lobby.disconnect(edit self, edit tx: Tx, id: ClientId) {
 }
 
 pub fn Lobby.run(edit self, edit tx: Tx, id: ClientId, request: Command) fails Refused {
+  // A command is carried out for the client who sent it.
+  claim before Room.run(_, client, order) { client == id and request == :in_room(order) }
+  claim before Room.join(_, client, _) { client == id }
+  claim before Room.leave(_, client) { client == id }
+  claim before Room.rejoin(room, client, ticket) {
+    client == id
+      and request is :rejoin(_, code)
+      and last Room.check_code(checked, guess) returned found
+      and guess == code
+      and found == ticket
+      and identical(checked, room)
+  }
+
   if @clients.at(id).outbox.is_last { return }  // It was dismissed while this line was arriving.
   match request {
     :help => @tell(edit tx, id, help.commands)
@@ -110,6 +131,11 @@ fn Lobby.room_of(self, id: ClientId) -> Name fails Refused {
 
 // Every change to a room goes through here, so that its players hear of it.
 fn Lobby.change_room<E>(edit self, edit tx: Tx, name: Name, change: fn(edit Room) fails E) {
+  claim before Lobby.tell(_, _, id, text) {
+    last Room.take_notices returned notices
+      and any notice in notices { notice.to == id and notice.text == text }
+  }
+
   edit room = @rooms.at_to_edit(name)
   change(edit room)
   notices = room.take_notices()

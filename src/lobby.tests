@@ -1,5 +1,6 @@
 import random
 import tasks
+import ./screens { codes_in }
 
 fn Lobby.type_line(edit self, edit tx: Tx, id: ClientId, line: Str) {
   @run(edit tx, id, command.parse(line) else panic("it's a command"))
@@ -34,6 +35,24 @@ test "a client that stops reading is dropped, and the others still hear everythi
   outbox = state.take_outbox(bob)
   expect outbox.is_last and outbox.text.ends_with("You fell too far behind.\n")
   expect outbox.text.size < max_outbox_size + 100
+}
+
+test "a connection whose seat was taken over can't act for it, and hears no more of it" {
+  var state = Lobby {}, tx = Tx.for_test()
+  (first, second) = (state.arrive(edit tx, "ann"), state.arrive(edit tx, "ann"))
+  for line in ["join floe", "bot", "start"] { state.type_line(edit tx, first, line) }
+
+  state.type_line(edit tx, second, "rejoin floe {codes_in(state.take_outbox(first).text)[0]}")
+  _ = state.take_outbox(second)
+  state.type_line(edit tx, first, each("pass", "look", "leave", "join berg"))
+  expect not state.has_output(second) and state.rooms.size() == 1
+
+  state.type_line(edit tx, second, "pass")
+  expect state.take_outbox(first)
+    == Outbox { text: "You have rejoined on another connection.\n", is_last: true }
+  expect state.take_outbox(second).text.starts_with("ann stands still.")
+  state.disconnect(edit tx, first)
+  expect not state.has_output(second)
 }
 
 const lines: List<Text> = [

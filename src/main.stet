@@ -9,7 +9,7 @@ import tasks
 import server/listener
 import ./code { Code }
 import ./game { Game }
-import ./lobby { Shared }
+import ./lobby { Lobby, Shared }
 import ./room { Room }
 import ./talk
 
@@ -23,6 +23,13 @@ claim never uses Code.expose except [Room.give_code]
 // Birds move only in Game.play. Each of these two has a claim about whose seat it plays for.
 claim never uses Game.play except [Room.play_own, Room.play_for]
 claim never uses Room.play_own except [Room.run]
+
+// Each step between a connection and its room is behind a claim that it's for the right client.
+claim never uses Lobby.run except [talk.handle_connection]
+claim never uses Lobby.take_outbox except [talk.handle_connection]
+claim never uses Room.run except [Lobby.run]
+claim never uses Room.rejoin except [Lobby.run]
+claim never uses Room.take_notices except [Lobby.change_room]
 
 type TurnTime = Duration where it >= 1s
 

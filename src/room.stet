@@ -63,7 +63,11 @@ spec fn has_no_newcomer(before: [Player], after: [Player]) -> Bool {
 
 pub fn Room.new(name: Name) -> Room { Room { name, waiting_since: Clock.monotonic() } }
 
-pub fn Room.take_notices(edit self) -> List<Notice> { replace(edit @notices, []) }
+pub fn Room.take_notices(edit self) -> List<Notice> {
+  claim result == old @notices and @notices.is_empty()
+
+  replace(edit @notices, [])
+}
 
 pub fn Room.is_finished(self) -> Bool {
   not @players.any(player => player.presence is :here(_) | :away)

@@ -5,7 +5,7 @@ import shared_state
 import tasks
 import server/listener
 import ./command
-import ./lobby { ClientId, Shared }
+import ./lobby { ClientId, Lobby, Shared }
 
 const max_line_size = 256
 
@@ -28,6 +28,10 @@ fn disconnect(id: ClientId) {
 }
 
 pub fn handle_connection(edit connection: listener.Connection) {
+  // A connection acts as the client that it arrived as, and takes only that client's outbox.
+  claim before Lobby.run(_, _, id, _) { Lobby.arrive returned id }
+  claim before Lobby.take_outbox(_, id) { Lobby.arrive returned id }
+
   connection.send("A TURN IN THE WIND\nWhat is your name?\n")
   connection.mark_idle()
 

@@ -243,6 +243,49 @@ test "silence refuses a swap, and the answer has a full two minutes of its own" 
   })
 }
 
+test "--turn-time sets the limit, even for a player who is cut off" with scenarios {
+  scenarios.run(main, settings: ["--listen", "127.0.0.1:8090", "--turn-time", "5s"], () => {
+    _ = start_pair()
+    if each(true, false) { close("ann") }
+    wait(4s)
+    expect not receive("bob").contains("out of time")
+    wait(2s)
+    expect receive("bob").starts_with("* ann is out of time.\nann stands still.\n")
+  })
+}
+
+test "looking, a refused move and rejoining buy no time" with scenarios {
+  with_server(() => {
+    line = rejoin_line(start_pair())
+    wait(115s)
+    _ = send("ann", "look\nscore\nmoves a1\nmove b1 1\nno\nstart\nbot")
+    _ = send("new", "ann\n{line}")
+    expect receive("bob") == "* ann is back.\n"
+    wait(6s)
+    expect receive("bob").starts_with("* ann is out of time.")
+  })
+}
+
+test "a player who quits in their turn isn't waited for, and can't come back" with scenarios {
+  with_server(() => {
+    line = rejoin_line(start_pair())
+    expect send("ann", "quit") == "Goodbye.\n"
+    news = receive("bob")
+    expect news.starts_with("* ann leaves.\nann stands still.\n") and news.contains("Your turn")
+    expect send("new", "ann\n{line}").ends_with("No seat has that code. The game may be over.\n")
+  })
+}
+
+test "a game of silent players ends by itself" with scenarios {
+  with_server(() => {
+    _ = start_pair()
+    for _ in 0..24 { wait(121s) }  // One long wait would skip some of the server's ticks.
+
+    screen = receive("bob")
+    expect screen.count(" is out of time.") == 24 and screen.contains("The storm is over.")
+  })
+}
+
 fn rejoin_line(opening: Str) -> Text {
   rest = opening.cut_text("come back and type: ").1 else panic("a code is given")
   rest.cut('\n').0

@@ -54,6 +54,13 @@ pub type Room {
     if old @game is not none and @game is not none { has_no_newcomer(old @players, @players) }
   }
 
+  // Nobody can buy time. While anyone is waiting, the turn's clock restarts only after a move.
+  claim every method except [move_on, wait_for] {
+    if old @game is not none and not (old self).is_deserted() and not @is_deserted() {
+      @waiting_since == old @waiting_since or Game.play returned _
+    }
+  }
+
 spec fn has_no_newcomer(before: [Player], after: [Player]) -> Bool {
   after.size == before.size and every seat in 0..after.size {
     (after[seat].presence == before[seat].presence or after[seat].presence is :away | :gone)
@@ -73,7 +80,11 @@ pub fn Room.is_finished(self) -> Bool {
   not @players.any(player => player.presence is :here(_) | :away)
 }
 
-fn Room.is_deserted(self) -> Bool { not @players.any(player => player.presence is :here(_)) }
+fn Room.is_deserted(self) -> Bool {
+  claim result == every player in @players { player.presence is not :here(_) }
+
+  not @players.any(player => player.presence is :here(_))
+}
 
 pub fn Room.deserted_since(self) -> MonotonicTime? {
   if @is_deserted() { @waiting_since } else { none }
@@ -320,6 +331,12 @@ fn how_to_rejoin(room: Name, own: Code) -> Text {
 }
 
 pub fn Room.is_overdue(self, now: MonotonicTime, turn_time: Duration) -> Bool {
+  // While anyone is waiting, no turn lasts longer than `turn_time`, or 15 s for one who is cut off.
+  claim if @game is some(current) and not @is_deserted() {
+    is_away = @players.get(current.awaited())?.presence == :away
+    result == (now - @waiting_since >= turn_time or (is_away and now - @waiting_since >= 15s))
+  }
+
   if @game is none { return false }
   now - @waiting_since
     >= if @is_deserted() {
@@ -334,6 +351,11 @@ pub fn Room.is_overdue(self, now: MonotonicTime, turn_time: Duration) -> Bool {
 // If the awaited player's time is up, they pass, or refuse the swap that they were asked for.
 // A deserted game is given up.
 pub fn Room.keep_time(edit self, now: MonotonicTime, turn_time: Duration) {
+  claim if not (old self).is_overdue(now, turn_time) { identical(self, old self) }
+  claim if (old self).is_overdue(now, turn_time) and not (old self).is_deserted() {
+    Game.play returned _
+  }
+
   if not @is_overdue(now, turn_time) { return }
   if @is_deserted() {
     @game = none
@@ -385,8 +407,23 @@ fn Room.play(edit self, seat: Seat, action: Action) -> Bool fails Refusal {
 // Everyone is shown the board when a round begins, and a player is also shown it when they're
 // awaited.
 fn Room.move_on(edit self, has_new_round: Bool) {
+  // It never waits for a bot or for one who has gone, and never takes a turn from anyone else.
+  claim if @game is some(current) {
+    not current.is_over() and @players.get(current.awaited())?.presence is some(:here(_) | :away)
+  }
+
+  claim if old @game is some(was) and (old @players).get(was.awaited())?.presence == :gone {
+    @waiting_since == old @waiting_since or Game.play returned _
+  }
+
+  claim before Room.play_for(room, seat, _) {
+    room.players.get(seat)?.presence is some(:bot | :gone)
+  }
+
   var shows_everyone = has_new_round
   while not @playing().is_over() {
+    invariant identical(self, old self) or Game.play returned _
+
     awaited = @playing().awaited()
     action = match @players[awaited].presence {
       :here(_) | :away => return @wait_for(awaited, shows_everyone)

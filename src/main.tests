@@ -276,6 +276,23 @@ test "a player who quits in their turn isn't waited for, and can't come back" wi
   })
 }
 
+test "whoever leaves in their turn isn't waited for, and has no seat in the next game"
+    with scenarios {
+  with_server(() => {
+    _ = start_trio()
+    seat = each(0..3)
+    for name in trio[..seat] { _ = send(name, "pass") }
+
+    _ = send(trio[seat], "leave")
+    others = trio.filter(name => name != trio[seat])
+    expect receive(others[0]).contains("* {trio[seat]} leaves.\n{trio[seat]} stands still.\n")
+
+    for _ in 0..24 { wait(121s) }
+
+    expect send(trio[seat], "rooms") == "  floe: {others.join(", ")} (waiting to start)\n"
+  })
+}
+
 test "a game of silent players ends by itself" with scenarios {
   with_server(() => {
     _ = start_pair()

@@ -61,6 +61,17 @@ pub type Room {
     }
   }
 
+  // The helpers that are left out here are private, and their callers go on to `move_on`.
+  claim every method except [set_presence, play, play_own, play_for] {
+    if (old self).is_live() { @is_live() }
+  }
+
+// A room never waits on a game that's over, for a bot, or for a player who has gone.
+spec fn Room.is_live(self) -> Bool {
+  current = @game else return true
+  not current.is_over() and @players.get(current.awaited())?.presence is some(:here(_) | :away)
+}
+
 spec fn has_no_newcomer(before: [Player], after: [Player]) -> Bool {
   after.size == before.size and every seat in 0..after.size {
     (after[seat].presence == before[seat].presence or after[seat].presence is :away | :gone)
@@ -407,15 +418,12 @@ fn Room.play(edit self, seat: Seat, action: Action) -> Bool fails Refusal {
 // Everyone is shown the board when a round begins, and a player is also shown it when they're
 // awaited.
 fn Room.move_on(edit self, has_new_round: Bool) {
-  // It never waits for a bot or for one who has gone, and never takes a turn from anyone else.
-  claim if @game is some(current) {
-    not current.is_over() and @players.get(current.awaited())?.presence is some(:here(_) | :away)
-  }
-
+  claim @is_live()
   claim if old @game is some(was) and (old @players).get(was.awaited())?.presence == :gone {
     @waiting_since == old @waiting_since or Game.play returned _
   }
 
+  // It never takes a turn from a person who may yet act.
   claim before Room.play_for(room, seat, _) {
     room.players.get(seat)?.presence is some(:bot | :gone)
   }

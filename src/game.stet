@@ -242,7 +242,10 @@ pub fn Game.play(edit self, seat: Seat, action: Action) -> Outcome fails Refusal
     @huddle.cells[bird] == to
       and huddle.is_one_piece((old @huddle).cells.without(bird))
       and any route: List<Cell> {
-        huddle.is_walk((old @huddle).cells, bird, route) and route.last() == to
+        huddle.is_walk((old @huddle).cells, bird, route)
+          and route.last() == to
+          and result.deed is :shuffled(_, steps)
+          and steps == route.size - 1
       }
   }
 

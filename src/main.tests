@@ -357,6 +357,42 @@ test "through a whole game, each connection is sent its own flock's warmth and i
   })
 }
 
+test "everyone hears each gust, and it takes the warmth that it reports" with scenarios {
+  with_server(() => {
+    openings = start_trio()
+    for name in trio[..2] { _ = send(name, "pass") }
+
+    last = send("cy", "pass")
+    for seat, screen in [receive("ann"), receive("bob"), last] {
+      before = flock_line(openings[seat], " (you)").words().list()
+      after = flock_line(screen.cut_text("Round 2").1 else "", " (you)").words().list()
+      for at in 0..8 by 2 {
+        (warmth, loss) = warmth_and_loss(before[at + 1])
+        expect screen.words().has("{before[at]}-{loss}")
+        expect warmth_and_loss(after[at + 1]).0 == warmth - loss
+      }
+    }
+  })
+}
+
+// Reads an entry such as "60-8".
+fn warmth_and_loss(entry: Str) -> (Int, Int) {
+  numbers = entry.split('-').map(part => part.to_int() else panic("it's a number"))
+  (numbers[0], numbers[1])
+}
+
+test "each game has a huddle of its own" with scenarios {
+  with_server(() => {
+    boards = List.filled_by(3, room => {
+      screen = send("p{room}", "ann\njoin r{room}\nbot\nbot\nbot\nstart")
+      drawing = screen.cut_text("Round 1").1 else panic("it's drawn")
+      copy drawing.cut_text("Warmth").0
+    })
+
+    expect Set.of(boards).size == 3
+  })
+}
+
 test "a code gets back its own seat, and shows nobody else anything" with scenarios {
   with_server(() => {
     seat = each(0..3)
@@ -444,6 +480,21 @@ test "a line that's too long is dropped, and the player stays" with scenarios {
     expect send("ann", "say {"x".repeat(252)}") == "<ann> {"x".repeat(252)}\n"
     expect send("ann", "say {"x".repeat(each(253, 9000))}\nsay hi")
       == "That line is too long. The limit is 256 bytes.\n<ann> hi\n"
+  })
+}
+
+test "a client has a minute to give its name, and may then be silent for an hour" with scenarios {
+  with_server(() => {
+    _ = receive("shy")
+    _ = enter("ann")
+    wait(58s)
+    expect receive("shy") == ""
+    wait(3s)
+    expect receive("shy") == "You were silent for too long.\n"
+    wait(58m)
+    expect receive("ann") == ""
+    wait(2m)
+    expect receive("ann") == "You were silent for too long.\n"
   })
 }
 

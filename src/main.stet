@@ -23,6 +23,7 @@ claim never uses Code.expose except [Room.give_code]
 // Birds move only in Game.play. Each of these two has a claim about whose seat it plays for.
 claim never uses Game.play except [Room.play_own, Room.play_for]
 claim never uses Room.play_own except [Room.run]
+claim never uses Room.play_for except [Room.move_on, Room.keep_time]
 
 // Each step between a connection and its room is behind a claim that it's for the right client.
 claim never uses Lobby.run except [talk.handle_connection]

@@ -419,6 +419,8 @@ fn Room.play(edit self, seat: Seat, action: Action) -> Bool fails Refusal {
 // awaited.
 fn Room.move_on(edit self, has_new_round: Bool) {
   claim @is_live()
+
+  // `leave` needs this to show that it buys nobody any time.
   claim if old @game is some(was) and (old @players).get(was.awaited())?.presence == :gone {
     @waiting_since == old @waiting_since or Game.play returned _
   }

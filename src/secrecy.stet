@@ -28,6 +28,8 @@ pub fn no_action_reveals_warmth(
 
   one = a.answer_to(actor, action)
   other = b.answer_to(actor, action)
+
+  // The two answers agree one part at a time. Only the list of lost eggs depends on any warmth.
   prove (one is :refused(_)) == (other is :refused(_))
   prove if one is :refused(_) { one == other }
   prove if one is :done(x) and other is :done(y) { x.deed == y.deed }

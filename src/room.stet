@@ -54,6 +54,11 @@ pub type Room {
     if old @game is not none and @game is not none { has_no_newcomer(old @players, @players) }
   }
 
+  // Nor is anyone counted as cut off or gone, except by these, for their own client.
+  claim every method except [rejoin, leave, lose_connection, set_presence] {
+    if old @game is not none and @game is not none { @players == old @players }
+  }
+
   // Nobody can buy time. While anyone is waiting, the turn's clock restarts only after a move.
   claim every method except [move_on, wait_for] {
     if old @game is not none and not (old self).is_deserted() and not @is_deserted() {
@@ -184,7 +189,22 @@ fn Room.add(edit self, take player: Player) fails Refused {
   @announce("* {name} joins. Here: {@names().join(", ")}.")
 }
 
+spec fn has_stepped_out(
+  before: [Player],
+  after: [Player],
+  client: ClientId,
+  presence: Presence,
+) -> Bool {
+  after.size == before.size and any seat in 0..after.size {
+    before[seat].presence == :here(client)
+      and after[seat].presence == presence
+      and every other in 0..after.size { other == seat or after[other] == before[other] }
+  }
+}
+
 pub fn Room.leave(edit self, client: ClientId) {
+  claim if @game is not none { has_stepped_out(old @players, @players, client, :gone) }
+
   seat = @seat_of(client)
   @set_presence(seat, :gone)
   @players[seat].code = none
@@ -197,6 +217,8 @@ pub fn Room.leave(edit self, client: ClientId) {
 }
 
 pub fn Room.lose_connection(edit self, client: ClientId) {
+  claim if @game is not none { has_stepped_out(old @players, @players, client, :away) }
+
   if @game is none { return @leave(client) }
   seat = @seat_of(client)
   @set_presence(seat, :away)

@@ -12,6 +12,9 @@ SPEC.md is a short brief, so each of these was decided here.
 - **Who gets the colony's bonus?** An equal bonus could never change the winner. So each player's
   share is the turns that their birds took in the wind, and it's paid only if the colony does well.
 - **Are reserves shown when the game ends?** No. Only the owner ever sees them.
+- **May players work reserves out?** Partly. Losses and lost eggs are public, and every flock has
+  the same total, so each lost egg narrows down what the rest of its flock has. That's taken as fair
+  play.
 
 ## Rules that must always hold
 1. Nobody but me is told how much warmth my birds have.

@@ -44,25 +44,52 @@ the twelve survive, you also get a point for each turn that your birds took in t
 who stood in front need everyone else's eggs too.
 
 ## What's proved
-These are about the game's rules (game.stet, huddle.stet, weather.stet and score.stet).
+Of the game's rules (game.stet, secrecy.stet, huddle.stet, weather.stet and score.stet):
 - The huddle is always in one piece, with one bird to a cell, even while a bird is shuffling.
 - A bird that shuffles has a way to its new place that keeps touch with the huddle, and never passes
   between two birds.
+- Only the player who is awaited can act, so only the owner who was asked can answer a swap.
 - A bird changes its place in the huddle only by its owner's choice. A swap is between neighbors,
   and with two owners it happens only when both have named the same two birds.
-- Warmth is lost only as a round ends, and the loss depends only on the wind and on which cells of
-  the ice are taken. A neighbor never makes a bird colder.
+- Warmth is lost only as a round ends. Each bird loses exactly what `rules` says for its place and
+  that wind, or all that it has left. A neighbor never makes a bird colder.
+- As each round ends, and at no other time, the huddle creeps one cell downwind, and each bird that
+  kept its egg with nobody straight upwind earns one turn in the wind.
 - A player's view of the game has their own birds' warmth, and is the same however warm the others
-  are, as long as the same birds have eggs.
+  are, as long as the same birds have eggs. So is the outcome or refusal of anyone's action, if the
+  same birds have eggs after it.
 - Each egg is worth 10 points. With nine eggs in the colony, each turn in the wind adds one, and
-  otherwise there's no bonus.
+  otherwise there's no bonus. Those with the most points win, unless they have none.
 - A refused action changes nothing. The player who is awaited can always pass or refuse, and that
   moves the game on.
 
+Of the server around them (room.stet, code.stet, lobby.stet, talk.stet and main.stet):
+- Whatever a room draws from a player's view is addressed to that player alone. A bot never sees a
+  person's view.
+- A rejoin code is 16 bytes from the system's random source, and is addressed only to its holder.
+  While a game lasts, nobody changes seats, and only a seat's own code lets anyone take it over.
+- The lobby puts a room's message only in the outbox of the client that it's addressed to. A
+  connection takes only its own client's outbox, and sends commands only as that client.
+- A person's move is the one that they commanded, and is made once, for their own seat. Otherwise
+  the server only ever passes or refuses for them, once they have left or their time is up.
+- A room never waits for a bot, or for a player who has left. While anyone is connected, the turn's
+  clock restarts only after a move. If a room is checked when that time is up, a move is made.
+
+### Where the proofs stop
+- They don't say that a call can't panic, or how long it takes. A panic in a room ends one
+  connection or one check of its clock, and undoes that change.
+- The server's proofs go one step at a time, and main.stet rules out other ways to reach each step.
+  They rest on `Game.view` and `Code.expose` being the only ways to read those secrets, so a new
+  one would need claims of its own.
+- Players can still reason about warmth. Every flock starts with the same total, and losses and
+  lost eggs are public. A bot's choices hint at its own warmth, as a person's do.
+
 ## What's only tested
 - That every legal shuffle is allowed, and ends on the outside. This is compared with a plain model.
-- The amounts of heat lost, the creep, the deal, counting turns in the wind, and who wins.
-- The server around the rules: that each connection acts for its own seat and is sent only its own
-  view, and that the news of a move gives no warmth away.
-- Rooms, time limits, rejoining, the bots, and players who act at the same time.
+- The deal, the course of the storm, and that each direction has the right name.
+- Reading a typed line, the names of birds and spots, and the words and numbers on each screen.
+- That messages do arrive, and that an outbox or a refusal is written to its own connection.
+- That each room's clock is checked every second, and what becomes of a deserted game.
+- The lobby's record of who is in which room, the limits on clients, the bots' play, and players who
+  act at the same time.
 - A full server: test/run.stet has 1,000 players each play a game at once.

@@ -510,3 +510,16 @@ test "a flood of talk is slowed to ten lines a second" with scenarios {
     expect 9500 <= checkpoint().at - since.at <= 11_000
   })
 }
+
+test "a player who keeps reconnecting can't flood another out of the game" with scenarios {
+  with_server(() => {
+    line = rejoin_line(start_pair())
+    speech = "say {"brr ".repeat(60)}\n".repeat(48)
+
+    // This takes two seconds, during which bob's link is stalled.
+    for number in 0..20 { _ = send("new{number}", "ann\n{line}\n{speech}") }
+
+    expect not write_bytes("bob", "", 1s).is_closed()
+    expect send("bob", "score").contains("The colony has 12 of its 12 eggs")
+  })
+}

@@ -55,6 +55,44 @@ test "a connection whose seat was taken over can't act for it, and hears no more
   expect not state.has_output(second)
 }
 
+type Antic = join | rejoin | say | bot | start | pass | look | leave
+
+// No time passes here. Each of the three other seats may have a burst of about 60 lines, each
+// arrival has its departure, and a game's first turns take under 100.
+test "what others can make a player hear is limited, however many connections they use" (
+  antics: [Antic; 4],
+  has_begun: Bool,
+) {
+  var state = Lobby {}, tx = Tx.for_test(), code = "0", heard = 0
+  (ann, bob) = (state.arrive(edit tx, "ann"), state.arrive(edit tx, "bob"))
+  for id in [ann, bob] { state.type_line(edit tx, id, "join floe") }
+
+  if has_begun {
+    state.type_line(edit tx, bob, "start")
+    code = codes_in(state.take_outbox(bob).text)[0]
+  }
+
+  for _ in 0..300 {
+    visitor = state.arrive(edit tx, "cy")
+    for antic in antics {
+      line = match antic {
+        :join => "join floe"
+        :rejoin => "rejoin floe {code}"
+        :say => "say brr"
+        else => antic.name
+      }
+
+      state.type_line(edit tx, visitor, line) catch _ {}
+    }
+
+    if codes_in(state.take_outbox(visitor).text) is [given] { code = given }
+    state.disconnect(edit tx, visitor)
+    heard += state.take_outbox(ann).text.count("\n")
+  }
+
+  expect heard <= 3 * 60 * 2 + 100
+}
+
 const lines: List<Text> = [
   "join a", "join b", "bot", "start", "start", "pass", "pass", "pass", "no", "no", "look", "score",
   "rooms",

@@ -45,5 +45,7 @@ The game's own rules, with their numbers, are what the `rules` command prints (s
   goes sooner if there are 2,000 rooms and someone opens another.
 - The server takes 1,000 connections. A line is at most 256 bytes, with no control characters. After
   a burst of 50 lines, a client is slowed to ten a second.
+- Reconnecting doesn't get round that. Beyond a burst of 60 and ten a second for one seat, `say`,
+  `join`, `rejoin` and `bot` are refused.
 - A client is dropped if it takes a minute to give its name, is silent for an hour, or falls 64 KB
   behind in reading.

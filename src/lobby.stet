@@ -171,14 +171,14 @@ fn Lobby.rejoin(edit self, edit tx: Tx, id: ClientId, name: Name, code: Str) fai
   ticket = @rooms.get(name)?.check_code(code)
     else return @dismiss(edit tx, id, "No seat has that code. The game may be over.")
 
+  @change_room(edit tx, name, (edit room) => room.rejoin(id, ticket))
+  @clients.at_to_edit(id).room = name
+
   // The server may not have noticed yet that the old connection is dead.
   if ticket.holder is some(holder) {
     @dismiss(edit tx, holder, "You have rejoined on another connection.")
     @clients.at_to_edit(holder).room = none
   }
-
-  @change_room(edit tx, name, (edit room) => room.rejoin(id, ticket))
-  @clients.at_to_edit(id).room = name
 }
 
 fn Lobby.leave(edit self, edit tx: Tx, id: ClientId) fails Refused {

@@ -30,6 +30,7 @@ test "a client that stops reading is dropped, and the others still hear everythi
   for _ in 0..300 {
     state.type_line(edit tx, ann, "say {message}")
     expect state.take_outbox(ann).text.ends_with("<ann> {message}\n")
+    _ = tasks.sleep(100ms)
   }
 
   outbox = state.take_outbox(bob)
@@ -53,6 +54,26 @@ test "a connection whose seat was taken over can't act for it, and hears no more
   expect state.take_outbox(second).text.starts_with("ann stands still.")
   state.disconnect(edit tx, first)
   expect not state.has_output(second)
+}
+
+test "a seat that's out of allowance keeps its holder, and silences nobody else" {
+  var state = Lobby {}, tx = Tx.for_test()
+  (ann, bob) = (state.arrive(edit tx, "ann"), state.arrive(edit tx, "bob"))
+  for id in [ann, bob] { state.type_line(edit tx, id, "join floe") }
+
+  state.type_line(edit tx, bob, "start")
+  rejoin = "rejoin floe {codes_in(state.take_outbox(bob).text)[0]}"
+  for _ in 0..59 { state.type_line(edit tx, bob, "say brr") }
+
+  second = state.arrive(edit tx, "bob")
+  expect state.type_line(edit tx, second, rejoin) fails Refused { .. }
+  expect state.type_line(edit tx, bob, "say brr") fails Refused { .. }
+  state.type_line(edit tx, ann, "say hush")
+  expect state.take_outbox(bob).text.ends_with("<ann> hush\n")
+
+  _ = tasks.sleep(100ms)
+  state.type_line(edit tx, second, rejoin)
+  expect state.take_outbox(second).text.contains("* bob is back.")
 }
 
 type Antic = join | rejoin | say | bot | start | pass | look | leave

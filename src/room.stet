@@ -1,5 +1,6 @@
 // A room, where a few players gather, talk and play one game after another.
 import random
+import rate_limit { Bucket, BucketLimit }
 import ./board
 import ./bot
 import ./code { Code }
@@ -12,6 +13,9 @@ import ./view { View }
 
 const away_turn_time = 15s
 const deserted_game_time = 30m
+
+// A little looser than a connection's pace in talk.stet, so that one connection never meets it.
+const seat_pace = BucketLimit { n: 10, per: 1s, burst: 60 }
 
 // A person's name has no hyphen, so nobody can take one of these.
 const bot_names: List<Text> = ["pip-bot", "tux-bot", "floe-bot", "krill-bot"]
@@ -41,13 +45,14 @@ type Player { name: Text, presence: Presence, code: Code? = none }
 
 // A player's position in `players` is their seat. `notices` collects what players have to be told,
 // until the lobby delivers it. `waiting_since` is when the awaited player was prompted, or when
-// the room was deserted.
+// the room was deserted. `allowances` has one for each seat, whoever is in it.
 pub type Room {
   name: Name,
   players: List<Player> = [],
   game: Game? = none,
   notices: List<Notice> = [],
   waiting_since: MonotonicTime,
+  allowances: [Bucket; max_players],
 }
   // While a game lasts, nobody changes seats, and only a ticket lets anyone take one over.
   claim every method except [rejoin, set_presence] {
@@ -84,7 +89,10 @@ spec fn has_no_newcomer(before: [Player], after: [Player]) -> Bool {
   }
 }
 
-pub fn Room.new(name: Name) -> Room { Room { name, waiting_since: Clock.monotonic() } }
+pub fn Room.new(name: Name) -> Room {
+  now = Clock.monotonic()
+  Room { name, waiting_since: now, allowances: [Bucket.full(seat_pace, now); max_players] }
+}
 
 pub fn Room.take_notices(edit self) -> List<Notice> {
   claim result == old @notices and @notices.is_empty()
@@ -143,6 +151,17 @@ fn Room.announce(edit self, text: Str) {
   for seat in 0..@players.size { @tell(seat, text) }
 }
 
+// Everyone hears talk and arrivals, which use up no turn. A new connection costs nothing, so it's
+// the seat that pays for them.
+fn Room.spend_allowance(edit self, seat: Int) fails Refused {
+  var allowance = @allowances[seat]
+  if allowance.try_take(seat_pace, Clock.monotonic()) is :wait(_) {
+    fail Refused { reason: "That's too fast for this room. Try again in a moment." }
+  }
+
+  @allowances[seat] = allowance
+}
+
 // The only way that anything drawn from a view reaches a player. main.stet rules out the others.
 fn Room.show(edit self, seat: Seat, screen: Screen) {
   claim old @game is some(current)
@@ -184,6 +203,7 @@ pub fn Room.join(edit self, client: ClientId, name: Name) fails Refused {
 fn Room.add(edit self, take player: Player) fails Refused {
   if @game is not none { fail Refused { reason: "That room's game has begun." } }
   if @players.size >= max_players { fail Refused { reason: "That room is full." } }
+  @spend_allowance(@players.size)
   name = copy player.name
   @players.push(player)
   @announce("* {name} joins. Here: {@names().join(", ")}.")
@@ -254,12 +274,16 @@ pub fn Room.check_code(self, guess: Str) -> Ticket? {
   }
 }
 
-pub fn Room.rejoin(edit self, client: ClientId, ticket: Ticket) {
-  claim @players == (old @players).with_item_at(ticket.seat, Player {
-    ..(old @players)[ticket.seat],
-    presence: :here(client),
-  })
+pub fn Room.rejoin(edit self, client: ClientId, ticket: Ticket) fails Refused {
+  claim if fails { identical(self, old self) }
+  claim if succeeds {
+    @players == (old @players).with_item_at(ticket.seat, Player {
+      ..(old @players)[ticket.seat],
+      presence: :here(client),
+    })
+  }
 
+  @spend_allowance(ticket.seat)
   @set_presence(ticket.seat, :here(client))
   @announce("* {@players[ticket.seat].name} is back.")
   if @game is none { return }
@@ -278,7 +302,10 @@ pub fn Room.run(edit self, client: ClientId, order: RoomCommand) fails Refused {
 
   match order {
     // Nothing else that the server sends begins with <, so talk can't pass for a move or a notice.
-    :say(message) => @announce("<{@players[seat].name}> {message}")
+    :say(message) => {
+      @spend_allowance(seat)
+      @announce("<{@players[seat].name}> {message}")
+    }
     :add_bot => {
       name = bot_names.first_where(each => not @names().has(each)) else panic("a person has a seat")
       @add(Player { name, presence: :bot })

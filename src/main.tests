@@ -60,6 +60,16 @@ test "talk stays in its room, and can't carry control characters" with scenarios
   })
 }
 
+test "padded talk can't put a line of its own on an 80-column screen" with scenarios {
+  with_server(() => {
+    _ = enter("ann")
+    _ = enter("bob")
+    _ = receive("ann")
+    _ = send("bob", "say {"hi".pad_end(74)}* cy leaves.")
+    expect receive("ann") == "<bob> hi\n<bob> * cy leaves.\n"
+  })
+}
+
 test "a room lasts until its last player leaves or drops" with scenarios {
   with_server(() => {
     _ = enter("ann")

@@ -1,5 +1,6 @@
 import random
 import tasks
+import unicode
 import ./screens { codes_in }
 
 fn Lobby.type_line(edit self, edit tx: Tx, id: ClientId, line: Str) {
@@ -74,6 +75,39 @@ test "a seat that's out of allowance keeps its holder, and silences nobody else"
   _ = tasks.sleep(100ms)
   state.type_line(edit tx, second, rejoin)
   expect state.take_outbox(second).text.contains("* bob is back.")
+}
+
+type Piece = blank | letter | word | accented | wide | unbreakable_blank
+
+test "each row of talk on an 80-column screen names its speaker, and no word is lost" (
+  runs: [(Piece, u8); 5],
+  name_size: u8,
+) {
+  var message = "hi"
+  for (piece, count) in runs {
+    text = match piece {
+      :blank => " "
+      :letter => "x"
+      :word => "brr "
+      :accented => "é"
+      :wide => "寒"
+      :unbreakable_blank => "\u{a0}"
+    }
+
+    message.add(text.repeat(count % 100))
+  }
+
+  said = message.first_bytes(252)
+  name = Name("n".repeat(1 + name_size % 16))
+  var state = Lobby {}, tx = Tx.for_test()
+  (ann, speaker) = (state.arrive(edit tx, "ann"), state.arrive(edit tx, name))
+  for id in [ann, speaker] { state.type_line(edit tx, id, "join floe") }
+
+  _ = state.take_outbox(ann)
+  state.type_line(edit tx, speaker, "say {said}")
+  rows = state.take_outbox(ann).text.lines().map(row => copy row)
+  expect rows.all(row => unicode.display_width(row) <= 80 and row.starts_with("<{name}> "))
+  expect rows.map(row => row[name.size + 3..]).join("").replace(" ", "") == said.replace(" ", "")
 }
 
 type Antic = join | rejoin | say | bot | start | pass | look | leave

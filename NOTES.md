@@ -37,6 +37,7 @@ The game's own rules, with their numbers, are what the `rules` command prints (s
 - Players who tie share the win, and nobody wins with no points.
 - A name, for a player or a room, is 1 to 16 letters or digits, and case is ignored. A player's name
   only has to be unique in their room. A bad first line or a wrong rejoin code closes the connection.
+- Talk is wrapped at 80 bytes, and each row begins with its speaker's name.
 - Anyone in a room may add a bot or start the game. Nobody can join once it has begun.
 - A player who runs out of time passes, or refuses the swap. One who is cut off gets 15 seconds for
   each turn, and can come back with the code that they were given. One who leaves can't come back,

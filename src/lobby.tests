@@ -27,10 +27,11 @@ test "a client that stops reading is dropped, and the others still hear everythi
   (ann, bob) = (state.arrive(edit tx, "ann"), state.arrive(edit tx, "bob"))
   for id in [ann, bob] { state.type_line(edit tx, id, "join floe") }
 
-  message = "brr".repeat(80)
+  message = "z".repeat(240)
+  heard = "<ann> {message[..74]}\n".repeat(3) + "<ann> {message[222..]}\n"
   for _ in 0..300 {
     state.type_line(edit tx, ann, "say {message}")
-    expect state.take_outbox(ann).text.ends_with("<ann> {message}\n")
+    expect state.take_outbox(ann).text.ends_with(heard)
     _ = tasks.sleep(100ms)
   }
 

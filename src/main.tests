@@ -487,7 +487,8 @@ test "the help and the rules can be read at any time, on an ordinary terminal" w
 test "a line that's too long is dropped, and the player stays" with scenarios {
   with_server(() => {
     _ = enter("ann")
-    expect send("ann", "say {"x".repeat(252)}") == "<ann> {"x".repeat(252)}\n"
+    expect send("ann", "say {"x".repeat(252)}")
+      == "<ann> {"x".repeat(74)}\n".repeat(3) + "<ann> {"x".repeat(30)}\n"
     expect send("ann", "say {"x".repeat(each(253, 9000))}\nsay hi")
       == "That line is too long. The limit is 256 bytes.\n<ann> hi\n"
   })

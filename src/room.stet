@@ -301,10 +301,9 @@ pub fn Room.run(edit self, client: ClientId, order: RoomCommand) fails Refused {
   }
 
   match order {
-    // Nothing else that the server sends begins with <, so talk can't pass for a move or a notice.
     :say(message) => {
       @spend_allowance(seat)
-      @announce("<{@players[seat].name}> {message}")
+      @announce(story.speech(@players[seat].name, message))
     }
     :add_bot => {
       name = bot_names.first_where(each => not @names().has(each)) else panic("a person has a seat")

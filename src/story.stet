@@ -5,6 +5,24 @@ import ./huddle { BirdId, bird_count }
 import ./score
 import ./view { View }
 
+const screen_width = 80
+
+// Nothing else that the server sends begins with <, so talk can't pass for a move or a notice. It's
+// wrapped here, or a terminal would start a row with whatever the speaker liked. This counts bytes,
+// since no character has more columns than bytes.
+pub fn speech(name: Str, message: Str) -> Text {
+  label = "<{name}> "
+  var rows = List<Text>(), rest = message
+  while not rest.is_empty() {
+    var row = rest.first_bytes(screen_width - label.size)
+    if row.size < rest.size and row.find_last(' ') is some(at) { row = row[..at] }
+    rows.push(label + row.trim_end())
+    rest = rest[row.size..].trim_start()
+  }
+
+  rows.join("\n")
+}
+
 pub fn deed(seen: View, names: [Text], actor: Seat, done: Deed) -> Text {
   name = names[actor]
   match done {

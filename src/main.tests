@@ -509,6 +509,20 @@ test "a client has a minute to give its name, and may then be silent for an hour
   })
 }
 
+test "a client can't stretch its minute by giving its name a byte at a time" with scenarios {
+  with_server(() => {
+    _ = receive("slow")
+    for _ in 0..3 {
+      wait(19s)
+      expect write_bytes("slow", "a", 1ms).bytes().is_empty()
+    }
+
+    wait(4s)
+    reply = write_bytes("slow", "", 200ms)
+    expect reply.bytes() == "You were silent for too long.\n" and reply.is_closed()
+  })
+}
+
 test "a flood of talk is slowed to ten lines a second" with scenarios {
   with_server(() => {
     _ = enter("ann")

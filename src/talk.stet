@@ -8,6 +8,7 @@ import ./command
 import ./lobby { ClientId, Lobby, Shared }
 
 const max_line_size = 256
+const time_for_name = 1m
 
 // Faster than anyone types, but too slow to flood the other players or keep the server busy.
 const pace = BucketLimit { n: 10, per: 1s, burst: 50 }
@@ -35,8 +36,10 @@ pub fn handle_connection(edit connection: listener.Connection) {
   connection.send("A TURN IN THE WIND\nWhat is your name?\n")
   connection.mark_idle()
 
+  first_line = tasks.limit_waits(time_for_name, () => connection.read_line(max_line_size))
+
   // A bad first line closes the connection, since the client may be speaking some other protocol.
-  name = command.parse_name(connection.read_line(max_line_size).utf8_lossy().trim())
+  name = command.parse_name(first_line.utf8_lossy().trim())
     else return connection.send("A name is 1 to {command.max_name_size} letters or digits.\n")
   session = Session { id: shared_state.change(Shared, (state, tx) => state.arrive(edit tx, name)) }
 

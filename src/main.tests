@@ -509,6 +509,25 @@ test "a client has a minute to give its name, and may then be silent for an hour
   })
 }
 
+test "a player may stop to think partway through a line" with scenarios {
+  with_server(() => {
+    _ = start_pair()
+    _ = write_bytes("ann", "pa", 1ms)
+    wait(90s)
+    expect receive("ann") == ""
+    expect send("ann", "ss").starts_with("ann stands still.")
+  })
+}
+
+test "with long turns, a player may be silent for over an hour" with scenarios {
+  scenarios.run(main, settings: ["--listen", "127.0.0.1:8090", "--turn-time", "2h"], () => {
+    _ = start_pair()
+    wait(90m)
+    expect receive("ann") == "" and receive("bob") == ""
+    expect send("ann", "pass").starts_with("ann stands still.")
+  })
+}
+
 test "a client can't stretch its minute by giving its name a byte at a time" with scenarios {
   with_server(() => {
     _ = receive("slow")

@@ -2,6 +2,7 @@
 // race can be repeated.
 import tasks
 import server/scenarios { checkpoint, close, send_sigterm, wait, write_bytes }
+import ./board
 import ./screens { codes_in, flocks_revealed }
 
 fn with_server(scenario: fn()) {
@@ -526,6 +527,49 @@ test "with long turns, a player may be silent for over an hour" with scenarios {
     expect receive("ann") == "" and receive("bob") == ""
     expect send("ann", "pass").starts_with("ann stands still.")
   })
+}
+
+// Ann goes first in round 1 and last in round 2, which is the longest that anyone waits. Here each
+// turn in between asks for a swap if it can, and everyone acts with only seconds to spare.
+test "nobody who acts in time is cut off, however long turns are" with scenarios {
+  minutes = each(2, 5, 45, 600)
+  typed_early = each("", "pa")
+  settings: List<Text> = ["--listen", "127.0.0.1:8090", "--turn-time", "{minutes}m"]
+  scenarios.run(main, settings: settings, () => {
+    names = trio + ["dee"]
+    for name in names { _ = enter(name) }
+
+    _ = send("ann", "start\npass")
+    _ = write_bytes("ann", typed_early, 1ms)
+    thinking_time = 1m * minutes - 10s
+    for seat in [1, 2, 3, 1, 2, 3] {
+      wait(thinking_time)
+      asked = ask_anyone(names, seat) else continue
+      wait(thinking_time)
+      expect send(names[asked], "no").contains("{names[asked]} refuses.")
+    }
+
+    wait(thinking_time)
+    news = send("ann", "pass"[typed_early.size..]) + receive("ann")
+    expect news.contains("Round 3 of 12")
+    expect not news.contains("out of time") and not news.contains("lost their connection")
+  })
+}
+
+// Has one of four players ask anyone but ann for a swap, or else pass. Returns who was asked.
+fn ask_anyone(names: [Text], seat: Int) -> Int? {
+  for other in 1..4 {
+    if other == seat { continue }
+    var requests = ""
+    for pair in 0..9 {
+      requests.add("swap {board.letter(seat)}{1 + pair / 3} {board.letter(other)}{1 + pair % 3}\n")
+    }
+
+    if send(names[seat], requests).contains("{names[seat]} asks {names[other]}") { return other }
+  }
+
+  _ = send(names[seat], "pass")
+  none
 }
 
 test "a client can't stretch its minute by giving its name a byte at a time" with scenarios {

@@ -48,5 +48,5 @@ The game's own rules, with their numbers, are what the `rules` command prints (s
   a burst of 50 lines, a client is slowed to ten a second.
 - Reconnecting doesn't get round that. Beyond a burst of 60 and ten a second for one seat, `say`,
   `join`, `rejoin` and `bot` are refused.
-- A client is dropped if it takes a minute to give its name, is silent for an hour, or falls 64 KB
-  behind in reading.
+- A client is dropped if it takes a minute to give its name, or falls 64 KB behind in reading. So
+  is one that's silent for an hour, or for 16 times `--turn-time` if that's longer.

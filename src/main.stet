@@ -48,7 +48,7 @@ fn main() {
       address.port,
       talk.options,
       port => Console.line("listening on {address.line_with_port(port)}"),
-      connection => talk.handle_connection(edit connection),
+      connection => talk.handle_connection(edit connection, turn_time),
       talk.send_goodbye,
       background: () => keep_time(turn_time),
     )

@@ -5,6 +5,7 @@ import shared_state
 import tasks
 import server/listener
 import ./command
+import ./game { max_players }
 import ./lobby { ClientId, Lobby, Shared }
 
 const max_line_size = 256
@@ -28,7 +29,7 @@ fn disconnect(id: ClientId) {
   shared_state.change(Shared, (state, tx) => state.disconnect(edit tx, id))
 }
 
-pub fn handle_connection(edit connection: listener.Connection) {
+pub fn handle_connection(edit connection: listener.Connection, turn_time: Duration) {
   // A connection acts as the client that it arrived as, and takes only that client's outbox.
   claim before Lobby.run(_, _, id, _) { Lobby.arrive returned id }
   claim before Lobby.take_outbox(_, id) { Lobby.arrive returned id }
@@ -43,8 +44,7 @@ pub fn handle_connection(edit connection: listener.Connection) {
     else return connection.send("A name is 1 to {command.max_name_size} letters or digits.\n")
   session = Session { id: shared_state.change(Shared, (state, tx) => state.arrive(edit tx, name)) }
 
-  connection.idle_timeout = 1h  // A player may be waiting for friends.
-  connection.read_timeout = 1m
+  connection.idle_timeout = silence_allowed(turn_time)
   var allowance = Bucket.full(pace, Clock.monotonic())
   loop {
     outbox = shared_state.change(Shared, (state, _) => state.take_outbox(session.id))
@@ -61,6 +61,10 @@ pub fn handle_connection(edit connection: listener.Connection) {
     handle_line(session.id, line)
   }
 }
+
+// A player may be waiting for friends, or for nearly two rounds, in which each turn may wait for
+// both a move and an answer.
+fn silence_allowed(turn_time: Duration) -> Duration { max(1h, turn_time * (2 * max_players * 2)) }
 
 // Returns none if there's something to send first.
 fn next_line(edit connection: listener.Connection, id: ClientId) -> Text? {

@@ -83,7 +83,8 @@ pub fn Lobby.disconnect(edit self, edit tx: Tx, id: ClientId) {
 }
 
 pub fn Lobby.run(edit self, edit tx: Tx, id: ClientId, request: Command) fails Refused {
-  // A command is carried out for the client who sent it.
+  // A command is carried out at most once, and for the client who sent it.
+  claim Room.run.calls.size <= 1
   claim before Room.run(_, client, order) { client == id and request == :in_room(order) }
   claim before Room.join(_, client, _) { client == id }
   claim before Room.leave(_, client) { client == id }

@@ -26,7 +26,8 @@ claim never uses Room.play_own except [Room.run]
 claim never uses Room.play_for except [Room.move_on, Room.keep_time]
 
 // Each step between a connection and its room is behind a claim that it's for the right client.
-claim never uses Lobby.run except [talk.handle_connection]
+claim never uses talk.handle_line except [talk.handle_connection]
+claim never uses Lobby.run except [talk.handle_line]
 claim never uses Lobby.take_outbox except [talk.handle_connection]
 claim never uses Room.run except [Lobby.run]
 claim never uses Room.rejoin except [Lobby.run]

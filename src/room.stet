@@ -293,6 +293,8 @@ pub fn Room.rejoin(edit self, client: ClientId, ticket: Ticket) fails Refused {
 
 pub fn Room.run(edit self, client: ClientId, order: RoomCommand) fails Refused {
   claim before Room.play_own(_, mover, move) { mover == client and order == :play(move) }
+  claim Room.play_own.calls.size <= 1
+  claim if succeeds and order is :play(_) { Room.play_own returned _ }
   claim if fails { identical(self, old self) }
 
   seat = @seat_of(client)
@@ -436,6 +438,8 @@ fn Room.play_own(edit self, client: ClientId, move: Move) -> Bool fails Refused 
       and meant == action
       and not Game.play called
   }
+
+  claim if succeeds { Game.play returned _ }
 
   @play(@seat_of(client), @action_for(client, move)) catch Refusal(reason) {
     fail Refused { reason: story.refusal(reason) }

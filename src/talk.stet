@@ -34,6 +34,13 @@ pub fn handle_connection(edit connection: listener.Connection, turn_time: Durati
   claim before Lobby.run(_, _, id, _) { Lobby.arrive returned id }
   claim before Lobby.take_outbox(_, id) { Lobby.arrive returned id }
 
+  // It handles only the line that has just arrived, and only once.
+  claim before handle_line(_, line) {
+    last next_line returned some(typed)
+      and typed == line
+      and handle_line.calls.size < next_line.calls.size
+  }
+
   connection.send("A TURN IN THE WIND\nWhat is your name?\n")
   connection.mark_idle()
 
@@ -83,9 +90,18 @@ fn next_line(edit connection: listener.Connection, id: ClientId) -> Text? {
 }
 
 fn handle_line(id: ClientId, line: Str) {
+  claim before Lobby.run(_, _, _, request) { command.parse(line) == request }
+
+  // A change that isn't committed is run again, so this counts changes and not runs.
+  claim before Lobby.run(_, _, _, _) { not shared_state.change called }
+
   if line.is_blank() { return }
   request = command.parse(line) else return tell(id, "That isn't a command. For a list, type: help")
-  shared_state.change(Shared, (state, tx) => state.run(edit tx, id, request)) catch refused {
+  shared_state.change(Shared, (state, tx) => {
+    claim Lobby.run.calls.size <= 1
+
+    state.run(edit tx, id, request)
+  }) catch refused {
     tell(id, refused.reason)
   }
 }

@@ -122,6 +122,10 @@ pub fn Lobby.overdue_rooms(self, turn_time: Duration) -> List<Name> {
 }
 
 pub fn Lobby.keep_time(edit self, edit tx: Tx, name: Name, turn_time: Duration) {
+  claim before Room.keep_time(_, now, allowed) {
+    allowed == turn_time and last Clock.monotonic returned time and time == now
+  }
+
   if not @rooms.has(name) { return }  // It may have closed since it was found to be overdue.
   @change_room(edit tx, name, (edit room) => room.keep_time(Clock.monotonic(), turn_time))
 }

@@ -24,6 +24,7 @@ claim never uses Code.expose except [Room.give_code]
 claim never uses Game.play except [Room.play_own, Room.play_for]
 claim never uses Room.play_own except [Room.run]
 claim never uses Room.play_for except [Room.move_on, Room.keep_time]
+claim never uses Room.keep_time except [Lobby.keep_time]
 
 // Each step between a connection and its room is behind a claim that it's for the right client.
 claim never uses talk.handle_line except [talk.handle_connection]

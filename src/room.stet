@@ -71,6 +71,13 @@ pub type Room {
     }
   }
 
+  // Nor does anyone inherit a clock that's running down. After a move, it's set afresh.
+  claim every method except [play, play_own, play_for] {
+    @game is none
+      or Game.play never returned _
+      or (last Clock.monotonic returned now and @waiting_since == now)
+  }
+
   // The helpers that are left out here are private, and their callers go on to `move_on`.
   claim every method except [set_presence, play, play_own, play_for] {
     if (old self).is_live() { @is_live() }
@@ -417,6 +424,11 @@ pub fn Room.keep_time(edit self, now: MonotonicTime, turn_time: Duration) {
     Game.play returned _
   }
 
+  // Only that one turn is taken from a person who may yet act.
+  claim before Room.play_for(room, seat, _) {
+    room.players.get(seat)?.presence is some(:bot | :gone) or not Game.play called
+  }
+
   if not @is_overdue(now, turn_time) { return }
   if @is_deserted() {
     @game = none
@@ -471,6 +483,7 @@ fn Room.play(edit self, seat: Seat, action: Action) -> Bool fails Refusal {
 // awaited.
 fn Room.move_on(edit self, has_new_round: Bool) {
   claim @is_live()
+  claim if @game is not none { last Clock.monotonic returned now and @waiting_since == now }
 
   // `leave` needs this to show that it buys nobody any time.
   claim if old @game is some(was) and (old @players).get(was.awaited())?.presence == :gone {

@@ -64,6 +64,15 @@ pub type Room {
     if old @game is not none and @game is not none { @players == old @players }
   }
 
+  // Without a move, a game stays just as it is, unless it's deserted and given up.
+  claim every method {
+    if old @game is some(was) and not was.is_over() {
+      Game.play returned _
+        or identical(@game, old @game)
+        or (@game is none and (old self).is_deserted())
+    }
+  }
+
   // Nobody can buy time. While anyone is waiting, the turn's clock restarts only after a move.
   claim every method except [move_on, wait_for] {
     if old @game is not none and not (old self).is_deserted() and not @is_deserted() {
@@ -483,6 +492,7 @@ fn Room.play(edit self, seat: Seat, action: Action) -> Bool fails Refusal {
 // awaited.
 fn Room.move_on(edit self, has_new_round: Bool) {
   claim @is_live()
+  claim if @game is none { last Game.is_over returned true }
   claim if @game is not none { last Clock.monotonic returned now and @waiting_since == now }
 
   // `leave` needs this to show that it buys nobody any time.

@@ -27,6 +27,8 @@ pub type Lobby {
   rooms: Table<Name, Room> = Table(),
   arrivals: Int = 0,
 }
+  // Ids come from this count, so a newcomer never gets another client's id, and with it their seat.
+  claim every method { @arrivals >= old @arrivals }
 
 fn Lobby.visit_tables(edit self, edit visitor: Visitor) {
   @clients.visit(edit visitor)
@@ -75,6 +77,8 @@ pub fn Lobby.arrive(edit self, edit tx: Tx, name: Name) -> ClientId {
 }
 
 pub fn Lobby.disconnect(edit self, edit tx: Tx, id: ClientId) {
+  claim before Room.lose_connection(_, client) { client == id }
+
   if @clients.get(id)?.room is some(name) {
     @change_room(edit tx, name, (edit room) => room.lose_connection(id))
   }

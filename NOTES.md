@@ -13,8 +13,17 @@ SPEC.md is a short brief, so each of these was decided here.
   share is the turns that their birds took in the wind, and it's paid only if the colony does well.
 - **Are reserves shown when the game ends?** No. Only the owner ever sees them.
 - **May players work reserves out?** Partly. Losses and lost eggs are public, and every flock has
-  the same total, so each lost egg narrows down what the rest of its flock has. That's taken as fair
-  play.
+  the same total, so each lost egg narrows down what the rest of its flock has, at times to five
+  values or fewer. That's taken as fair play. Unequal totals would hide more, and be less fair.
+- **Will strangers reach the server?** It's built for people who mostly trust each other. If not,
+  these need a decision:
+  - One client can end every deserted game in under a second, by deserting 2,000 of its own. A quota
+    for each address would stop that, but friends may share an address.
+  - One address can hold all 1,000 connections, or half of them if it's on the Internet.
+  - Anyone can list the rooms, join one that's waiting, fill it with bots and start it.
+  - Nothing is encrypted, so whoever can read the traffic sees warmth and rejoin codes.
+- **When do a cut-off player's 15 seconds begin?** With the turn. So one who has thought for longer
+  and is then cut off loses that turn at once. Counting from the cut would give them time to return.
 
 ## Rules that must always hold
 1. Nobody but me is told how much warmth my birds have.
@@ -41,12 +50,14 @@ The game's own rules, with their numbers, are what the `rules` command prints (s
 - Anyone in a room may add a bot or start the game. Nobody can join once it has begun.
 - A player who runs out of time passes, or refuses the swap. One who is cut off gets 15 seconds for
   each turn, and can come back with the code that they were given. One who leaves can't come back,
-  and their birds stand still and refuse every swap, but still score.
+  and their birds stand still and refuse every swap, but still score. A swap that they had already
+  asked for can still be accepted.
 - A game with nobody connected stands still, and is given up after 30 minutes. The oldest such game
   goes sooner if there are 2,000 rooms and someone opens another.
 - The server takes 1,000 connections. A line is at most 256 bytes, with no control characters. After
-  a burst of 50 lines, a client is slowed to ten a second.
-- Reconnecting doesn't get round that. Beyond a burst of 60 and ten a second for one seat, `say`,
-  `join`, `rejoin` and `bot` are refused.
+  a burst of 50 lines, a client is slowed to ten a second. One that's partway through a line that's
+  too long is sent nothing until it ends that line.
+- Reconnecting doesn't get round the pace. Beyond a burst of 60 and ten a second for one seat,
+  `say`, `join`, `rejoin` and `bot` are refused.
 - A client is dropped if it takes a minute to give its name, or falls 64 KB behind in reading. So
   is one that's silent for an hour, or for 16 times `--turn-time` if that's longer.

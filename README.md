@@ -69,15 +69,19 @@ Of the server around them (room.stet, code.stet, lobby.stet, talk.stet and main.
 - A rejoin code is 16 bytes from the system's random source, and is addressed only to its holder.
   While a game lasts, nobody changes seats, and only a seat's own code lets anyone take it over.
 - The lobby puts a room's message only in the outbox of the client that it's addressed to. A
-  connection takes only its own client's outbox, and sends commands only as that client.
-- A person's move is the one that they commanded, and is made once, for their own seat. Otherwise
-  the server only ever passes or refuses for them, once they have left or their time is up.
+  connection takes only its own client's outbox, and sends commands only as that client. No two
+  clients are given the same id.
+- A person's move is the one that was read from their line, and is made at most once, for their own
+  seat. Otherwise the server only ever passes or refuses for them, once they have left or their time
+  is up. Without a move, a room leaves its game as it is, unless it gives up a deserted one.
 - A room never waits for a bot, or for a player who has left. While anyone is connected, the turn's
-  clock restarts only after a move. If a room is checked when that time is up, a move is made.
+  clock restarts after each move, and at no other time. If a room is checked when that time is up, a
+  move is made, and nobody else who may yet act loses a turn.
 
 ### Where the proofs stop
 - They don't say that a call can't panic, or how long it takes. A panic in a room ends one
-  connection or one check of its clock, and undoes that change.
+  connection or one check of its clock, and undoes that change. One in the search for rooms whose
+  time is up would end the server.
 - The server's proofs go one step at a time, and main.stet rules out other ways to reach each step.
   They rest on `Game.view` and `Code.expose` being the only ways to read those secrets, so a new
   one would need claims of its own.
@@ -88,6 +92,8 @@ Of the server around them (room.stet, code.stet, lobby.stet, talk.stet and main.
 - That every legal shuffle is allowed, and ends on the outside. This is compared with a plain model.
 - The deal, the course of the storm, and that each direction has the right name.
 - Reading a typed line, the names of birds and spots, and the words and numbers on each screen.
+- That each row of talk names its speaker, and that reconnecting doesn't let anyone flood a room.
+- That a legal command is carried out and not refused.
 - That messages do arrive, and that an outbox or a refusal is written to its own connection.
 - That each room's clock is checked every second, and what becomes of a deserted game.
 - The lobby's record of who is in which room, the limits on clients, the bots' play, and players who

@@ -218,6 +218,16 @@ test "a player who leaves refuses every swap, and isn't waited for" with scenari
   })
 }
 
+test "a swap can be accepted after the player who asked for it has left" with scenarios {
+  with_server(() => {
+    _ = start_pair()
+    (mine, other) = ask_bob()
+    _ = send("ann", "leave")
+    _ = receive("bob")
+    expect send("bob", "swap {other} {mine}").starts_with("bob agrees")
+  })
+}
+
 test "when both players move at once, each turn is taken once and in order" with scenarios {
   with_server(() => {
     _ = start_pair()

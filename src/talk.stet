@@ -11,7 +11,8 @@ import ./lobby { ClientId, Lobby, Shared }
 const max_line_size = 256
 const time_for_name = 1m
 
-// Faster than anyone types, but too slow to flood the other players or keep the server busy.
+// Faster than anyone types, but too slow for one connection to flood others or keep the server
+// busy.
 const pace = BucketLimit { n: 10, per: 1s, burst: 50 }
 
 pub const options: listener.Options = listener.Options {

@@ -1,29 +1,7 @@
 # Notes
 
 ## Open questions about the spec
-SPEC.md is a short brief, so each of these was decided here.
-- **What becomes of a bird that runs out of warmth?** If it left, the huddle could fall in two. So it
-  loses its egg and stays, and its owner still moves it.
-- **Does a refused swap cost the turn?** Yes, since the brief says that a turn *asks*. A player may
-  also pass, since some positions have no useful move.
-- **What is the creep for?** The whole huddle moves one cell downwind after each round. Some of the
-  ice is bare and colder to stand on, so the creep changes who is comfortable. That counts as
-  "position": the pattern of the ice is the same in every game.
-- **Who gets the colony's bonus?** An equal bonus could never change the winner. So each player's
-  share is the turns that their birds took in the wind, and it's paid only if the colony does well.
-- **Are reserves shown when the game ends?** No. Only the owner ever sees them.
-- **May players work reserves out?** Partly. Losses and lost eggs are public, and every flock has
-  the same total, so each lost egg narrows down what the rest of its flock has, at times to five
-  values or fewer. That's taken as fair play. Unequal totals would hide more, and be less fair.
-- **Will strangers reach the server?** It's built for people who mostly trust each other. If not,
-  these need a decision:
-  - One client can end every deserted game in under a second, by deserting 2,000 of its own. A quota
-    for each address would stop that, but friends may share an address.
-  - One address can hold all 1,000 connections, or half of them if it's on the Internet.
-  - Anyone can list the rooms, join one that's waiting, fill it with bots and start it.
-  - Nothing is encrypted, so whoever can read the traffic sees warmth and rejoin codes.
-- **When do a cut-off player's 15 seconds begin?** With the turn. So one who has thought for longer
-  and is then cut off loses that turn at once. Counting from the cut would give them time to return.
+None.
 
 ## Rules that must always hold
 1. Nobody but me is told how much warmth my birds have.
@@ -33,25 +11,63 @@ SPEC.md is a short brief, so each of these was decided here.
 5. Nobody moves my bird but me, and it's swapped only if I agreed to that very swap.
 6. Every surviving egg scores, and there's a bonus only if the whole colony does well.
 7. A player who is silent, slow or gone can't hold up my game for long.
+8. Fish are never made or lost during a game, and nobody has fewer than none.
+9. My fish change hands only together with a swap whose birds, price and payer both owners named.
+10. Haggling tells nobody my warmth, and can't hold up the game.
 
 ## Other rules that a player would notice
 The game's own rules, with their numbers, are what the `rules` command prints (src/help.stet).
+
+### Settled questions
+SPEC.md left these eight open, and the owner has settled each as it was built.
+- **A bird that runs out of warmth** loses its egg and stays, and its owner still moves it.
+- **A refused swap costs the turn.** A player may also pass.
+- **The creep** takes the whole huddle one cell downwind after each round. Some of the ice is bare
+  and colder to stand on. That counts as "position": its pattern is the same in every game.
+- **The colony's bonus** is, for each player, the turns that their birds took in the wind. It's paid
+  only if the colony does well.
+- **Reserves aren't shown when the game ends.** Only the owner ever sees them.
+- **Players may partly work reserves out.** Losses and lost eggs are public, and every flock has the
+  same total, so each lost egg narrows down what the rest of its flock has. That's fair play.
+- **The server is for people who trust each other.** It has no quota for an address, no private rooms
+  and no encryption. README.md tells whoever runs it what that allows.
+- **A cut-off player's 15 seconds begin with the turn.** So one who has thought for longer and is
+  then cut off loses that turn at once.
+
+### Fish
+- Each player starts every game with 10 fish, which everyone can see. Each is worth a point to a
+  player who has an egg, with or without the colony's bonus.
+- A swap with another player may have a price, from 1 up to what the payer has. Agreeing names the
+  same birds and price from the other side, and any other `swap` is refused.
+- Whoever is asked may counter once, with other terms for the same two birds. That replaces the
+  offer, and can't be countered. However it ends, only the first asker's turn is used up.
+- A counter has as long for its answer as an offer has.
+- Whoever must answer is shown the terms, both birds' losses with and without the swap, and the line
+  that agrees, and again on `look` or `rejoin`. That, and all news of fish, fits 80 columns.
+- Unless it's paid, a bot never agrees to a swap that raises the coming loss of its own bird with an
+  egg. It names a price if it can spare the warmth and the asker can pay.
+- A bot that would accept a deal also accepts the same swap at a better price.
+- A bot offers fish to shelter an egg that's in danger, and never pays for a bird with no egg.
+- When three bots play a person who only passes and refuses, fish change hands in at least half of
+  the games, and the colony earns its bonus in at least a fifth.
+
+### The rest
 - There are always twelve birds, shared equally. Every flock has the same total warmth, and each
   bird starts with 41 to 89. Nobody starts with two more birds in the middle than another player.
 - Each round begins one seat further on. With two players, that gives each two turns running.
 - The storm's strength follows the same course in every game. Its direction is random, and changes
   by at most a sixth of a circle in a round. Players see one round ahead.
 - A bird can't shuffle into a hollow that the huddle encloses.
-- There's no `yes`. Agreeing names both birds, so that a late answer can't accept a different swap.
+- There's no `yes`. Agreeing names the whole deal, so that a late answer can't accept another.
 - Players who tie share the win, and nobody wins with no points.
 - A name, for a player or a room, is 1 to 16 letters or digits, and case is ignored. A player's name
   only has to be unique in their room. A bad first line or a wrong rejoin code closes the connection.
 - Talk is wrapped at 80 bytes, and each row begins with its speaker's name.
 - Anyone in a room may add a bot or start the game. Nobody can join once it has begun.
-- A player who runs out of time passes, or refuses the swap. One who is cut off gets 15 seconds for
-  each turn, and can come back with the code that they were given. One who leaves can't come back,
-  and their birds stand still and refuse every swap, but still score. A swap that they had already
-  asked for can still be accepted.
+- A player who runs out of time passes, or refuses the offer or counter. One who is cut off gets 15
+  seconds for each turn, and can come back with the code that they were given. One who leaves can't
+  come back, and refuses everything. Their birds stand still, and their eggs and fish still score.
+  Terms that they had already named can still be accepted, and are paid.
 - A game with nobody connected stands still, and is given up after 30 minutes. The oldest such game
   goes sooner if there are 2,000 rooms and someone opens another.
 - The server takes 1,000 connections. A line is at most 256 bytes, with no control characters. After
@@ -60,4 +76,4 @@ The game's own rules, with their numbers, are what the `rules` command prints (s
 - Reconnecting doesn't get round the pace. Beyond a burst of 60 and ten a second for one seat,
   `say`, `join`, `rejoin` and `bot` are refused.
 - A client is dropped if it takes a minute to give its name, or falls 64 KB behind in reading. So
-  is one that's silent for an hour, or for 16 times `--turn-time` if that's longer.
+  is one that's silent for an hour, or for 24 times `--turn-time` if that's longer.

@@ -7,8 +7,14 @@ with any line-by-line client.
     stet build
     tmp/main --listen 127.0.0.1:9000
 
-Add `--turn-time 30s` to change the two minutes that a player has to act. Games are kept in memory,
-and the connection isn't encrypted.
+Add `--turn-time 30s` to change the two minutes that a player has to act. Games are kept in memory.
+
+**Run it only for people who trust each other.** Whoever can reach the server can:
+- list the rooms, join one that's waiting, fill it with bots and start it
+- end every deserted game, by deserting 2,000 of their own
+- hold all 1,000 connections from one address, or half of them from the Internet
+
+Nothing is encrypted, so whoever can read the traffic sees warmth and rejoin codes.
 
 ## Playing
 Connect with `nc 127.0.0.1 9000` or telnet, and type these lines to play against two bots. Friends

@@ -5,6 +5,7 @@ import ./huddle { BirdId, bird_count }
 import ./view { View }
 import ./weather { Wind, heat_loss, round_count }
 
+pub const screen_width = 80
 const half_cell_width = 3
 
 pub fn letter(seat: Seat) -> Str { ["A", "B", "C", "D"][seat] }
@@ -43,7 +44,16 @@ pub fn show(seen: View, names: [Text]) -> Text {
   lines += ["", "  Warmth, and the loss that's coming:"]
   for seat, name in names { lines.push(flock_line(seen, Seat(seat), name)) }
 
+  lines.push(fish_lines(seen, names))
   lines.join("\n")
+}
+
+// Four long names take two rows.
+fn fish_lines(seen: View, names: [Text]) -> Text {
+  entries = List.filled_by(names.size, seat => "{names[seat]} {seen.fish[seat]}")
+  row = "  Fish: {entries.join(", ")}"
+  if row.size <= screen_width { return row }
+  "  Fish: {entries[..2].join(", ")},\n        {entries[2..].join(", ")}"
 }
 
 // One thing to draw, and where.

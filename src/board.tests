@@ -18,7 +18,17 @@ test "the board shows the wind, the birds, the spots, and only the player's own 
       A1 ??-12  A2 no egg A3 ??-4   A4 ??-5    ann
       B1 44-8   B2 45-2   B3 46-0   B4 47-2    bob (you)
       C1 ??-9   C2 ??-4   C3 ??-4   C4 ??-6    cy
+      Fish: ann 7, bob 13, cy 10
     """
+}
+
+test "the fish of four players with long names fit the screen" {
+  var rng = random.new(1)
+  long_names = ["a", "b", "c", "d"].map(letter => letter.repeat(16))
+  expect show(game.deal(4, edit rng).view(0), long_names).lines().last_items(2) == [
+    "  Fish: aaaaaaaaaaaaaaaa 10, bbbbbbbbbbbbbbbb 10,",
+    "        cccccccccccccccc 10, dddddddddddddddd 10",
+  ]
 }
 
 test "birds and spots are found by the names on the board" {

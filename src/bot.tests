@@ -53,6 +53,7 @@ fn asked_with(warmth: Size) -> View {
       turns_in_the_wind: 0,
       warmth: if id % 2 == 1 { warmth } else { none },
     }),
+    fish: [10, 10],
     round: 6,
     forecast: [Wind { from: :west, strength: :gale }],
     offer: Offer { asker: 4, asked: 5 },

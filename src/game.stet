@@ -16,6 +16,8 @@ pub const max_players = 4
 pub const average_warmth = 65
 const max_warmth_shift = 12
 
+pub const starting_fish = 10
+
 pub type PlayerCount = Int where min_players <= it <= max_players
 pub type Seat = Int where 0 <= it < max_players
 
@@ -25,11 +27,13 @@ data Bird { owner: Seat, warmth: Size, turns_in_the_wind: Size = 0 }
 // The owner of `asker` wants it to change places with `asked`.
 pub data Offer { asker: BirdId, asked: BirdId }
 
-// `round` counts from 0, and `turn` is how many players have had their turn in it.
+// `fish` has what each seat holds. `round` counts from 0, and `turn` is how many players have had
+// their turn in it.
 pub type Game {
   player_count: PlayerCount,
   huddle: Huddle,
   birds: List<Bird>,
+  fish: List<Size>,
   winds: List<Wind>,
   round: Size = 0,
   turn: Size = 0,
@@ -37,6 +41,9 @@ pub type Game {
 }
   claim @birds.size == bird_count and @winds.size == round_count
   claim @round <= round_count and @turn < @player_count
+
+  // Fish are never made or lost, and a Size can't be fewer than none.
+  claim @fish.size == @player_count and @fish.sum() == 10 * @player_count
   claim if @offer is some(offer) {
     are_neighbors(@huddle.cells[offer.asker], @huddle.cells[offer.asked])
   }
@@ -79,6 +86,7 @@ pub fn deal(player_count: PlayerCount, edit rng: random.Rng) -> Game {
     and result.round == 0
     and result.turn == 0
     and result.offer is none
+  claim every held in result.fish { held == 10 }
 
   flock_size = bird_count / player_count
   var birds = List<Bird>()
@@ -95,6 +103,7 @@ pub fn deal(player_count: PlayerCount, edit rng: random.Rng) -> Game {
     player_count,
     huddle: first_huddle(player_count, edit rng),
     birds,
+    fish: List.filled(player_count, Size(starting_fish)),
     winds: weather.storm(edit rng),
   }
 }
@@ -152,7 +161,7 @@ pub fn Game.view(self, seat: Seat) -> View {
   }
 
   // Scores are worked out from these.
-  claim result.player_count == @player_count
+  claim result.player_count == @player_count and result.fish == @fish
   claim every id, bird in @birds {
     result.birds[id].owner == bird.owner
       and result.birds[id].has_egg == (bird.warmth > 0)
@@ -171,6 +180,7 @@ pub fn Game.view(self, seat: Seat) -> View {
     player_count: @player_count,
     huddle: @huddle,
     birds: @birds.map(bird => bird.seen_by(seat)),
+    fish: @fish,
     round: @round,
     forecast: copy @winds[@round..min(@round + 2, round_count)],
     offer: @offer,

@@ -8,6 +8,7 @@ fn three_rows(warmth: Size = 50) -> Game {
     player_count: 3,
     huddle: drawn(block),
     birds: List.filled_by(bird_count, id => Bird { owner: id / 4, warmth }),
+    fish: [10, 10, 10],
     winds: List.filled(round_count, Wind { from: :west, strength: :gale }),
   }
 }

@@ -621,3 +621,15 @@ test "a player who keeps reconnecting can't flood another out of the game" with 
     expect send("bob", "score").contains("The colony has 12 of its 12 eggs")
   })
 }
+
+test "everyone starts with ten fish, which the board and the score show" with scenarios {
+  with_server(() => {
+    (player_count, points) = each((2, 70), (3, 50), (4, 40))
+    names = (trio + ["dee"]).first_items(player_count).map(name => copy name)
+    for name in names { _ = enter(name) }
+
+    expect send("ann", "start").contains("\n  Fish: {names.map(name => "{name} 10").join(", ")}\n")
+    standings = send("ann", "score")
+    for name in names { expect standings.contains(" 10      {points}  {name}\n") }
+  })
+}

@@ -63,6 +63,7 @@ spec fn eggs_lost(answer: Answer) -> [BirdId] {
 spec fn differ_only_in_secrets(a: Game, b: Game, seat: Seat) -> Bool {
   a.player_count == b.player_count
     and a.huddle == b.huddle
+    and a.fish == b.fish
     and a.winds == b.winds
     and a.round == b.round
     and a.turn == b.turn

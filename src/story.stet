@@ -1,11 +1,9 @@
 // Puts what happens in a game into words. `names` has the player in each seat.
-import ./board { bird_name }
+import ./board { bird_name, screen_width }
 import ./game { Deed, Gust, Offer, Refusal, Seat }
 import ./huddle { BirdId, bird_count }
 import ./score
 import ./view { View }
-
-const screen_width = 80
 
 // Nothing else that the server sends begins with <, so talk can't pass for a move or a notice. It's
 // wrapped here, or a terminal would start a row with whatever the speaker liked. This counts bytes,
@@ -80,13 +78,14 @@ pub table refusal(reason: Refusal) -> Str {
 pub fn standings(seen: View, names: [Text]) -> Text {
   verdict = if score.is_thriving(seen.birds) { "enough" } else { "too few" }
   var text = "The colony has {score.egg_count(seen.birds)} of its {bird_count} eggs: {verdict} for the bonus, which needs {score.eggs_to_thrive}."
-  text.add("\n  eggs  turns in the wind  bonus  points")
+  text.add("\n  eggs  turns in the wind  bonus  fish  points")
   for seat, name in names {
-    scored = score.of(seen.birds, Seat(seat))
+    scored = score.of(seen.birds, Seat(seat), seen.fish[seat])
     columns = [
       (scored.eggs, 6),
       (scored.turns_in_the_wind, 19),
       (scored.bonus, 7),
+      (scored.fish, 6),
       (scored.points, 8),
     ]
     text.add("\n{columns.map(((number, width)) => "{number}".pad_start(width)).join("")}  {name}")

@@ -27,12 +27,14 @@ test "the ending gives the points and the winners" {
 
     The storm is over.
     The colony has 11 of its 12 eggs: enough for the bonus, which needs 9.
-      eggs  turns in the wind  bonus  points
-         3                  2      2      32  ann
-         4                  2      2      42  bob
-         4                  2      2      42  cy
-    bob and cy share the win.
+      eggs  turns in the wind  bonus  fish  points
+         3                  2      2     7      39  ann
+         4                  2      2    13      55  bob
+         4                  2      2    10      52  cy
+    bob wins.
     """
+  expect ending(View { ..bobs_view(), fish: [10, 10, 10] }, names)
+    .ends_with("\nbob and cy share the win.")
 }
 
 test "the ending says so when there's no bonus, and when one player wins or none does" {
@@ -43,10 +45,10 @@ test "the ending says so when there's no bonus, and when one player wins or none
 
     The storm is over.
     The colony has 8 of its 12 eggs: too few for the bonus, which needs 9.
-      eggs  turns in the wind  bonus  points
-         1                  2      0      10  ann
-         4                  2      0      40  bob
-         3                  2      0      30  cy
+      eggs  turns in the wind  bonus  fish  points
+         1                  2      0     7      17  ann
+         4                  2      0    13      53  bob
+         3                  2      0    10      40  cy
     bob wins.
     """
 

@@ -6,12 +6,14 @@ import ./weather { Wind }
 // `warmth` is none for another player's bird.
 pub data SeenBird { owner: Seat, has_egg: Bool, turns_in_the_wind: Size, warmth: Size? }
 
-// `forecast` has this round's wind and the next one's, as far as the storm lasts.
+// `fish` has what each seat holds. `forecast` has this round's wind and the next one's, as far as
+// the storm lasts.
 pub data View {
   seat: Seat,
   player_count: PlayerCount,
   huddle: Huddle,
   birds: List<SeenBird>,
+  fish: List<Size>,
   round: Size,
   forecast: List<Wind>,
   offer: Offer?,

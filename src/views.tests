@@ -17,6 +17,7 @@ pub fn bobs_view() -> View {
       turns_in_the_wind: if id % 4 == 0 { 2 } else { 0 },
       warmth: if id / 4 == 1 { 40 + id } else { none },
     }),
+    fish: [7, 13, 10],
     round: 2,
     forecast: [
       Wind { from: :west, strength: :gale },

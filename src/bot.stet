@@ -31,7 +31,7 @@ pub fn choose(seen: View) -> Action {
       // Another owner may well refuse, so only a fifth of the gain counts.
       swapped = worry_after_swap(seen, bird, other)
       expected = if is_sure { swapped } else { (swapped + 4 * worry_now) / 5 }
-      plans.push(Plan { action: :swap(bird, other), worry: expected })
+      plans.push(Plan { action: :swap(bird, other, 0), worry: expected })
     }
   }
 
@@ -46,12 +46,13 @@ fn would_ask(seen: View, bird: BirdId) -> Bool {
 
 // It supposes that whoever asks is cold, and agrees if its own bird can spare the warmth.
 fn answer(seen: View, offer: Offer) -> Action {
+  if offer.price < 0 { return :decline }
   asker_cell = seen.huddle.cells[offer.asker]
   is_harmless = worry_after_swap(seen, offer.asked, offer.asker) <= worry(seen, seen.huddle)
   spare = spare_warmth(seen, offer.asked)
   is_affordable = spare >= heat_loss(seen.huddle, asker_cell, seen.forecast[0])
   if is_harmless or (is_affordable and score.is_thriving(seen.birds)) {
-    :swap(offer.asked, offer.asker)
+    :swap(offer.asked, offer.asker, -offer.price)
   } else {
     :decline
   }

@@ -61,7 +61,7 @@ fn asked_with(warmth: Size) -> View {
 }
 
 test "a bot takes a turn in the wind for a warm bird, but not for a cold one" {
-  expect choose(asked_with(warmth: 60)) == :swap(5, 4)
+  expect choose(asked_with(warmth: 60)) == :swap(5, 4, 0)
   expect choose(asked_with(warmth: 20)) == :decline
 }
 

@@ -1,4 +1,5 @@
 // Reads the lines that players type.
+import ./game { Price }
 
 pub const max_name_size = 16
 
@@ -25,8 +26,13 @@ pub type RoomCommand =
   | moves(bird: Text)
   | play(Move)
 
-// An action as a player words it, with the board's names for birds and spots.
-pub type Move = shuffle(bird: Text, spot: Int) | swap(mine: Text, other: Text) | decline | pass
+// An action as a player words it, with the board's names for birds and spots. `price` is none
+// if the words after the birds aren't one.
+pub type Move =
+  | shuffle(bird: Text, spot: Int)
+  | swap(mine: Text, other: Text, price: Price?)
+  | decline
+  | pass
 
 pub fn parse_name(word: Str) -> Name? { Name.of(word.lower_ascii()) }
 
@@ -37,7 +43,9 @@ pub fn parse(line: Str) -> Command? {
   (verb, rest) = line.trim().cut(' ')
   if verb.equals_no_case_ascii("say") { return :in_room(:say((try rest).trim())) }
 
-  match line.lower_ascii().words().list() {
+  lowered = line.lower_ascii()
+  words = lowered.words().list()
+  match words {
     ["help"] | ["?"] => :help
     ["rules"] => :rules
     ["rooms"] => :rooms
@@ -49,11 +57,25 @@ pub fn parse(line: Str) -> Command? {
     ["score"] => :in_room(:score)
     ["moves", bird] => :in_room(:moves(bird))
     ["move", bird, spot] => :in_room(:play(:shuffle(bird, try spot.to_int())))
-    ["swap", mine, other] => :in_room(:play(:swap(mine, other)))
+    ["swap", mine, other, ..] => :in_room(:play(:swap(mine, other, parse_price(words[3..]))))
     ["no"] => :in_room(:play(:decline))
     ["pass"] => :in_room(:play(:pass))
     ["leave"] => :leave
     ["quit"] => :quit
     else => none
   }
+}
+
+fn parse_price(words: [Str]) -> Price? {
+  match words {
+    [] => 0
+    ["pay", amount] => Price.of(try parse_amount(amount))
+    ["get", amount] => Price.of(-(try parse_amount(amount)))
+    else => none
+  }
+}
+
+fn parse_amount(word: Str) -> Int? {
+  amount = try word.parse_digits(10)
+  if amount >= 1 { amount } else { none }
 }

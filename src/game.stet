@@ -17,15 +17,19 @@ pub const average_warmth = 65
 const max_warmth_shift = 12
 
 pub const starting_fish = 10
+const most_fish = starting_fish * max_players
 
 pub type PlayerCount = Int where min_players <= it <= max_players
 pub type Seat = Int where 0 <= it < max_players
 
+// The fish that whoever names a price would pay. If it's negative, they would get that many.
+pub type Price = Int where -most_fish <= it <= most_fish
+
 // A bird has its egg for as long as it has any warmth.
 data Bird { owner: Seat, warmth: Size, turns_in_the_wind: Size = 0 }
 
-// The owner of `asker` wants it to change places with `asked`.
-pub data Offer { asker: BirdId, asked: BirdId }
+// The owner of `asker` wants it to change places with `asked`, and has named this price.
+pub data Offer { asker: BirdId, asked: BirdId, price: Price = 0 }
 
 // `fish` has what each seat holds. `round` counts from 0, and `turn` is how many players have had
 // their turn in it.
@@ -44,14 +48,17 @@ pub type Game {
 
   // Fish are never made or lost, and a Size can't be fewer than none.
   claim @fish.size == @player_count and @fish.sum() == 10 * @player_count
+  claim every bird in @birds { bird.owner < @player_count }
   claim if @offer is some(offer) {
     are_neighbors(@huddle.cells[offer.asker], @huddle.cells[offer.asked])
+      and @birds[offer.asker].owner != @birds[offer.asked].owner
+      and -@fish[@birds[offer.asked].owner] <= offer.price <= @fish[@birds[offer.asker].owner]
   }
 
-// To agree to an offer, the other owner asks for the same swap from their own side.
+// To agree to an offer, the other owner names the same deal from their own side.
 pub type Action =
   | shuffle(bird: BirdId, to: Cell)
-  | swap(mine: BirdId, other: BirdId)
+  | swap(mine: BirdId, other: BirdId, price: Price)
   | decline
   | pass
 
@@ -62,7 +69,10 @@ pub type Refusal =
   | not_neighbors
   | would_split
   | no_way_through
+  | price_on_own_birds
+  | too_few_fish
   | answer_first
+  | other_terms
   | nothing_to_decline
 
 // What an action did. Everyone may be told this.
@@ -205,7 +215,7 @@ pub fn Game.play(edit self, seat: Seat, action: Action) -> Outcome fails Refusal
   // Nobody acts out of turn or after the last round, and only the owner who was asked can answer.
   claim if succeeds { old @round < 12 and is_awaited(old self, seat) }
   claim if succeeds and old @offer is some(offer) {
-    @offer is none and (action is :decline or action == :swap(offer.asked, offer.asker))
+    @offer is none and (action is :decline or is_agreement(action, offer))
   }
 
   // What everyone is told is what the player chose, and what happened.
@@ -219,28 +229,42 @@ pub fn Game.play(edit self, seat: Seat, action: Action) -> Outcome fails Refusal
   // An offer is only ever what the asker's owner has just asked for, so it can't outlast its
   // answer.
   claim if succeeds and @offer is some(offer) {
-    action == :swap(offer.asker, offer.asked) and @birds[offer.asker].owner == seat
+    is_proposal(action, offer) and @birds[offer.asker].owner == seat
   }
 
-  // A swap is between neighbors. Any neighbor can be asked, and a swap that both owners have named
-  // does happen.
-  claim if succeeds and action is :swap(mine, other) {
+  // Fish change hands only as the owner who was asked agrees to an offer, and then just its price,
+  // between its two owners.
+  claim if succeeds and old @offer is some(offer) and is_agreement(action, offer) {
+    is_paid(old @fish, @fish, @birds[offer.asker].owner, seat, offer.price)
+  } else {
+    @fish == old @fish
+  }
+
+  // Nobody's fish go down by more than they said they'd pay, in this action or in their offer.
+  claim every payer in 0..@player_count {
+    (old @fish)[payer] - @fish[payer] <= most_promised(old self, seat, action, payer)
+  }
+
+  // A swap is between neighbors. Any neighbor can be asked, at any price that the payer has, and a
+  // swap that both owners have named does happen.
+  claim if succeeds and action is :swap(mine, other, _) {
     are_neighbors((old @huddle).cells[mine], (old @huddle).cells[other])
   }
 
   claim if not (old self).is_over()
       and old @offer is none
-      and action is :swap(mine, other)
+      and action is :swap(mine, other, price)
       and is_awaited(old self, seat)
       and (old @birds)[mine].owner == seat
       and are_neighbors((old @huddle).cells[mine], (old @huddle).cells[other]) {
-    succeeds
+    owner = (old @birds)[other].owner
+    succeeds == if owner == seat { price == 0 } else { is_payable(old @fish, seat, owner, price) }
   }
 
   claim if not (old self).is_over()
       and old @offer is some(offer)
       and seat == (old @birds)[offer.asked].owner
-      and action == :swap(offer.asked, offer.asker) {
+      and is_agreement(action, offer) {
     succeeds
       and @huddle.cells[offer.asker] == (old @huddle).cells[offer.asked]
       and @huddle.cells[offer.asked] == (old @huddle).cells[offer.asker]
@@ -320,13 +344,44 @@ pub fn Game.play(edit self, seat: Seat, action: Action) -> Outcome fails Refusal
   Outcome { deed, gust: if deed is :asked(_) { none } else { @end_turn() } }
 }
 
+spec fn is_proposal(action: Action, offer: Offer) -> Bool {
+  action == :swap(offer.asker, offer.asked, offer.price)
+}
+
+spec fn is_agreement(action: Action, offer: Offer) -> Bool {
+  action is :swap(mine, other, price)
+    and mine == offer.asked
+    and other == offer.asker
+    and price == -offer.price
+}
+
+spec fn is_payable(fish: [Size], asker: Int, asked: Int, price: Int) -> Bool {
+  0 <= asker < fish.size and 0 <= asked < fish.size and -fish[asked] <= price <= fish[asker]
+}
+
+spec fn is_paid(before: [Size], after: [Size], asker: Int, asked: Int, price: Int) -> Bool {
+  after.size == before.size and every seat in 0..after.size {
+    after[seat] - before[seat]
+      == if seat == asker { -price } else if seat == asked { price } else { 0 }
+  }
+}
+
+spec fn most_promised(game: Game, seat: Seat, action: Action, payer: Int) -> Int {
+  if payer == seat and action is :swap(_, _, price) { return max(price, 0) }
+  if game.offer is some(offer) and game.birds[offer.asker].owner == payer {
+    max(offer.price, 0)
+  } else {
+    0
+  }
+}
+
 // The bird's owner names it in this action, or else did so in the offer that this action accepts.
 spec fn is_chosen(game: Game, seat: Seat, action: Action, bird: Int) -> Bool {
   is_own = 0 <= bird < game.birds.size and game.birds[bird].owner == seat
   match action {
     :shuffle(moved, _) => is_own and bird == moved
-    :swap(mine, other) => (is_own and (bird == mine or bird == other))
-      or (bird == other and game.offer == Offer { asker: other, asked: mine })
+    :swap(mine, other, _) => (is_own and (bird == mine or bird == other))
+      or (bird == other and game.offer is some(offer) and is_agreement(action, offer))
     :decline | :pass => false
   }
 }
@@ -338,11 +393,15 @@ spec fn is_true_account(before: Game, after: Game, seat: Seat, action: Action, d
       and moved == bird
       and now == was.with_item_at(bird, to)
       and after.offer is none
-    :asked(offer) => action == :swap(offer.asker, offer.asked)
+    :asked(offer) => is_proposal(action, offer)
       and before.birds[offer.asked].owner != seat
       and now == was
       and after.offer == offer
-    :swapped(offer) => (before.offer == offer or action == :swap(offer.asker, offer.asked))
+    :swapped(offer) => (if before.offer is none {
+      is_proposal(action, offer) and offer.price == 0
+    } else {
+      before.offer == offer and is_agreement(action, offer)
+    })
       and now == was
         .with_item_at(offer.asker, was[offer.asked])
         .with_item_at(offer.asked, was[offer.asker])
@@ -406,30 +465,49 @@ fn Game.take_turn(edit self, seat: Seat, action: Action) -> Deed fails Refusal {
 
       :shuffled(bird, route.size - 1)
     }
-    :swap(mine, other) => {
+    :swap(mine, other, price) => {
       if @birds[mine].owner != seat { fail Refusal.not_your_bird }
       if not @huddle.cells[mine].touches(@huddle.cells[other]) { fail Refusal.not_neighbors }
-      offer = Offer { asker: mine, asked: other }
+      offer = Offer { asker: mine, asked: other, price }
       if @birds[other].owner == seat {
+        if price != 0 { fail Refusal.price_on_own_birds }
         @huddle.swap(mine, other)
         return :swapped(offer)
       }
 
-      @offer = offer
-      :asked(offer)
+      @ask(offer)
     }
     :decline => fail Refusal.nothing_to_decline
     :pass => :passed
   }
 }
 
+// Fish stay where they are until the answer, so a price that can be paid now can be paid then.
+fn Game.ask(edit self, offer: Offer) -> Deed fails Refusal {
+  payer = if offer.price > 0 { offer.asker } else { offer.asked }
+  if offer.price.abs() > @fish[@birds[payer].owner] { fail Refusal.too_few_fish }
+  @offer = offer
+  :asked(offer)
+}
+
 fn Game.answer(edit self, offer: Offer, action: Action) -> Deed fails Refusal {
-  is_accepted = action == :swap(offer.asked, offer.asker)
-  if not is_accepted and action is not :decline { fail Refusal.answer_first }
-  @offer = none
-  if not is_accepted { return :declined(offer) }
-  @huddle.swap(offer.asker, offer.asked)
-  :swapped(offer)
+  require @offer == offer
+
+  match action {
+    :swap(mine, other, price) if mine == offer.asked and other == offer.asker => {
+      if price != -offer.price { fail Refusal.other_terms }
+      @offer = none
+      @huddle.swap(offer.asker, offer.asked)
+      @fish[@birds[offer.asker].owner] -= offer.price
+      @fish[@birds[offer.asked].owner] += offer.price
+      :swapped(offer)
+    }
+    :decline => {
+      @offer = none
+      :declined(offer)
+    }
+    else => fail Refusal.answer_first
+  }
 }
 
 // After a round's last turn, the wind blows, and then the huddle creeps downwind.

@@ -67,8 +67,8 @@ test "a player moves only their own birds, and only in their turn" {
   lee = marked(block, '4')
   expect game.play(1, :shuffle(4, lee)) fails :not_your_turn
   expect game.play(0, :shuffle(4, lee)) fails :not_your_bird
-  expect game.play(0, :swap(4, 0)) fails :not_your_bird
-  expect game.play(0, :swap(0, each(0, 2, 5))) fails :not_neighbors
+  expect game.play(0, :swap(4, 0, 0)) fails :not_your_bird
+  expect game.play(0, :swap(0, each(0, 2, 5), 0)) fails :not_neighbors
   expect game.play(0, :decline) fails :nothing_to_decline
   expect game.play(0, :shuffle(0, lee)).deed == :shuffled(0, 7)
   expect game.huddle.cells[0] == lee and game.awaited() == 1
@@ -76,27 +76,50 @@ test "a player moves only their own birds, and only in their turn" {
 
 test "a swap waits for the other owner to name the same two birds" {
   var game = three_rows()
-  expect game.play(0, :swap(1, 5)).deed == :asked(Offer { asker: 1, asked: 5 })
-  expect game.play(each(0, 2), each(Action.swap(5, 1), :decline)) fails :not_your_turn
-  expect game.play(1, each(Action.swap(5, 2), :swap(4, 1), :swap(1, 5), :pass)) fails :answer_first
+  expect game.play(0, :swap(1, 5, 0)).deed == :asked(Offer { asker: 1, asked: 5 })
+  expect game.play(each(0, 2), each(Action.swap(5, 1, 0), :decline)) fails :not_your_turn
+  expect game.play(
+    1,
+    each(Action.swap(5, 2, 0), :swap(4, 1, 0), :swap(1, 5, 0), :pass),
+  ) fails :answer_first
   expect game.huddle == drawn(block)
 
-  expect game.play(1, :swap(5, 1)).deed is :swapped(_)
+  expect game.play(1, :swap(5, 1, 0)).deed is :swapped(_)
   expect game.huddle.cells[1] == marked(block, 'f') and game.huddle.cells[5] == marked(block, 'b')
   expect game.turn == 1  // Answering didn't use up seat 1's own turn.
 }
 
 test "a refused swap uses up the turn" {
   var game = three_rows()
-  _ = game.play(0, :swap(1, 5))
+  _ = game.play(0, :swap(1, 5, 0))
   expect game.wait_out_turn().deed is :declined(_)
   expect game.huddle == drawn(block) and game.turn == 1 and game.offer is none
 }
 
 test "two birds of one owner swap at once" {
   var game = three_rows()
-  expect game.play(0, :swap(0, 1)).deed is :swapped(_)
+  expect game.play(0, :swap(0, 1, 0)).deed is :swapped(_)
   expect game.huddle.cells[0] == marked(block, 'b') and game.awaited() == 1
+}
+
+test "a price is paid by the side that was named, as the birds swap" {
+  var game = three_rows()
+  price: Price = each(-10, -1, 3, 10)
+  _ = game.play(0, :swap(1, 5, price))
+  expect game.play(1, :swap(5, 1, each(0, price, 1 - price, 4))) fails :other_terms
+  expect game.fish == [10, 10, 10]
+
+  _ = game.play(1, :swap(5, 1, -price))
+  expect game.fish == [10 - price, 10 + price, 10] and game.huddle.cells[1] == marked(block, 'f')
+}
+
+test "a price goes up to what its payer has now" {
+  var game = Game { ..three_rows(), fish: [2, 0, 28] }
+  expect game.play(0, :swap(1, 5, each(3, -1))) fails :too_few_fish
+  _ = game.play(0, :swap(1, 5, 2))
+  _ = game.play(1, :decline)
+  expect game.fish == [2, 0, 28]
+  expect game.play(1, :swap(5, 9, -28)).deed is :asked(_)
 }
 
 test "the wind takes warmth and eggs, and then the huddle creeps downwind" {
@@ -132,8 +155,8 @@ test "no answer to any action gives away another player's warmth" (seed: u32) {
     bird = rng.choice(one.view(seat).flock(seat)) else panic("a player has birds")
     action: Action = match (rng.below(3), one.offer) {
       (0, _) => :shuffle(bird, rng.choice(one.huddle.rim()) else panic("a huddle has a rim"))
-      (1, none) => :swap(bird, rng.below(bird_count))
-      (1, some(offer)) => :swap(offer.asked, offer.asker)
+      (1, none) => :swap(bird, rng.below(bird_count), rng.between(-2, 2))
+      (1, some(offer)) => :swap(offer.asked, offer.asker, -offer.price)
       else => one.default_action()
     }
 

@@ -106,17 +106,23 @@ fn start_pair() -> Text {
   opening
 }
 
-// Has ann ask for each swap with bob until the birds are neighbors, and returns their names.
-fn ask_bob(flock_size: Int = 6) -> (Text, Text) {
+// Has ann try each swap with that flock until the birds are neighbors. Returns their names, and the
+// reply.
+fn ask_flock(letter: Str, flock_size: Int, terms: Str) -> (Text, Text, Text) {
   for mine in 1..=flock_size {
     for other in 1..=flock_size {
-      reply = send("ann", "swap a{mine} b{other}")
-      if reply.starts_with("ann asks bob") { return ("A{mine}", "B{other}") }
-      expect reply == "Those two aren't neighbors.\n"
+      reply = send("ann", "swap a{mine} {letter.lower_ascii()}{other} {terms}")
+      if reply != "Those two aren't neighbors.\n" { return ("A{mine}", "{letter}{other}", reply) }
     }
   }
 
   panic("some of their birds touch")
+}
+
+fn ask_bob(flock_size: Int = 6, terms: Str = "") -> (Text, Text) {
+  (mine, other, reply) = ask_flock("B", flock_size, terms)
+  expect reply.starts_with("ann asks bob")
+  (mine, other)
 }
 
 fn flock_line(screen: Str, name: Str) -> Text {
@@ -631,5 +637,99 @@ test "everyone starts with ten fish, which the board and the score show" with sc
     expect send("ann", "start").contains("\n  Fish: {names.map(name => "{name} 10").join(", ")}\n")
     standings = send("ann", "score")
     for name in names { expect standings.contains(" 10      {points}  {name}\n") }
+  })
+}
+
+// Returns the line that a board gives for the fish.
+fn fish_in(screen: Str) -> Text {
+  screen.lines().first_where(line => line.starts_with("  Fish: "))?.trim() else panic("it's drawn")
+}
+
+// Returns where a board has this bird.
+fn place_of(bird: Str, screen: Str) -> Int {
+  screen.cut_text("Round").1?.find_bytes("[{bird}]") else panic("it's drawn")
+}
+
+test "birds and fish change over when the other owner names the same deal" with scenarios {
+  with_server(() => {
+    before = start_pair()
+    (a, b) = ask_bob(terms: "pay 3")
+    expect receive("bob").ends_with("To agree: swap {b} {a} get 3. To refuse: no\n")
+    for terms in ["", "get 4", "pay 3"] {
+      expect send("bob", "swap {b} {a} {terms}").starts_with("Those aren't the terms on offer.")
+    }
+
+    after = send("bob", "swap {b} {a} GET 3")
+    news = "bob agrees, and {a} and {b} change places.\nann pays bob 3 fish.\n"
+    expect after.starts_with(news) and receive("ann") == news + "Waiting for bob.\n"
+    expect place_of(a, after) == place_of(b, before) and after.contains("Your turn")
+    expect fish_in(after) == "Fish: ann 7, bob 13"
+    expect send("ann", "score")
+      .ends_with(" 7      67  ann\n     6                  0      0    13      73  bob\n")
+  })
+}
+
+test "a bad price is refused with a reason, and the turn's clock runs on" with scenarios {
+  with_server(() => {
+    _ = start_pair()
+    wait(110s)
+    for terms in [
+      "pay 0",
+      "get 0",
+      "pay -1",
+      "get -1",
+      "pay +1",
+      "pay 2.5",
+      "pay",
+      "3",
+      "pay 1 get 1",
+      "pay 41",
+      "get {"9".repeat(30)}",
+    ] {
+      expect send("ann", "swap a1 b2 {terms}")
+        .starts_with("A price is pay or get, then a whole number")
+    }
+
+    for terms in ["pay 11", "get 11"] {
+      expect ask_flock("B", 6, terms).2 == "Whoever would pay doesn't have that many fish.\n"
+    }
+
+    expect ask_flock("A", 6, "pay 1").2 == "A swap of your own two birds takes no price.\n"
+    expect receive("bob") == ""
+    wait(10s)
+    expect receive("bob").starts_with("* ann is out of time.\nann stands still.\n")
+  })
+}
+
+test "a player may offer or ask for all ten fish" with scenarios {
+  with_server(() => {
+    _ = start_pair()
+    (terms, agreed, fish) =
+      each(("pay 10", "get 10", "ann 0, bob 20"), ("get 10", "pay 10", "ann 20, bob 0"))
+    (a, b) = ask_bob(terms: terms)
+    expect fish_in(send("bob", "look")) == "Fish: ann 10, bob 10"
+    expect fish_in(send("bob", "swap {b} {a} {agreed}")) == "Fish: {fish}"
+  })
+}
+
+test "a player who has left still pays what they offered" with scenarios {
+  with_server(() => {
+    _ = start_trio()
+    (a, b) = ask_bob(flock_size: 4, terms: "pay 3")
+    _ = send("ann", "leave")
+    _ = receive("bob")
+    expect fish_in(send("bob", "swap {b} {a} get 3")) == "Fish: ann 7, bob 13, cy 10"
+  })
+}
+
+test "the room's next game begins with ten fish each again" with scenarios {
+  with_server(() => {
+    _ = start_pair()
+    (a, b) = ask_bob(terms: "pay 4")
+    _ = send("bob", "swap {b} {a} get 4")
+    for _ in 0..23 { wait(121s) }
+
+    expect receive("ann").contains("The storm is over.")
+    expect fish_in(send("ann", "start")) == "Fish: ann 10, bob 10"
   })
 }

@@ -5,7 +5,7 @@ import ./board
 import ./bot
 import ./code { Code }
 import ./command { Move, Name, RoomCommand }
-import ./game { Action, Deed, Game, Gust, PlayerCount, Refusal, Seat, max_players }
+import ./game { Action, Deed, Game, Gust, PlayerCount, Price, Refusal, Seat, max_players }
 import ./huddle { BirdId }
 import ./lobby { ClientId }
 import ./story
@@ -344,6 +344,10 @@ fn bird_named(seen: View, name: Str) -> BirdId fails Refused {
   board.find_bird(seen, name) else fail Refused { reason: "There's no such bird. Type: look" }
 }
 
+fn valid_price(price: Price?) -> Price fails Refused {
+  price else fail Refused { reason: story.price_rule }
+}
+
 fn Room.action_for(self, client: ClientId, move: Move) -> Action fails Refused {
   // Its refusal goes back to the client, so it mustn't depend on any view but theirs.
   claim before Game.view(_, seat) { @is_seated(client, seat) }
@@ -358,19 +362,21 @@ fn Room.action_for(self, client: ClientId, move: Move) -> Action fails Refused {
         else fail Refused { reason: "There's no such spot. Type: look" }
       :shuffle(bird_named(seen, bird), to)
     }
-    :swap(mine, other) => :swap(bird_named(seen, mine), bird_named(seen, other))
+    :swap(mine, other, price) =>
+      :swap(bird_named(seen, mine), bird_named(seen, other), valid_price(price))
     :decline => :decline
     :pass => :pass
   }
 }
 
-// The action is of the kind that was typed, with the birds and the spot that were named.
+// The action is of the kind that was typed, with the birds, spot and price that were named.
 spec fn is_meant(seen: View, move: Move, action: Action) -> Bool {
   match move {
     :shuffle(name, spot) => action is :shuffle(bird, to)
       and board.find_bird(seen, name) == bird
       and board.find_spot(seen, spot) == to
-    :swap(my_name, other_name) => action is :swap(mine, other)
+    :swap(my_name, other_name, named) => action is :swap(mine, other, price)
+      and named == price
       and board.find_bird(seen, my_name) == mine
       and board.find_bird(seen, other_name) == other
     :decline => action is :decline

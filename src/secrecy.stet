@@ -34,6 +34,7 @@ pub fn no_action_reveals_warmth(
   prove if one is :refused(_) { one == other }
   prove if one is :done(x) and other is :done(y) { x.deed == y.deed }
   prove a.huddle == b.huddle and a.round == b.round and a.turn == b.turn and a.offer == b.offer
+  prove a.fish == b.fish
   prove if one is :done(x) and other is :done(y) { (x.gust is none) == (y.gust is none) }
   prove if one is :done(x) and other is :done(y) and x.gust is some(p) and y.gust is some(q) {
     p.losses == q.losses and p.wind == q.wind

@@ -1,6 +1,6 @@
 // Puts what happens in a game into words. `names` has the player in each seat.
 import ./board { bird_name, screen_width }
-import ./game { Deed, Gust, Offer, Refusal, Seat }
+import ./game { Deed, Gust, Offer, Price, Refusal, Seat }
 import ./huddle { BirdId, bird_count }
 import ./score
 import ./view { View }
@@ -27,8 +27,10 @@ pub fn deed(seen: View, names: [Text], actor: Seat, done: Deed) -> Text {
     :shuffled(bird, steps) => "{name} shuffles {bird_name(seen, bird)} {steps.with_noun("step", "steps")} around the outside."
     :asked(offer) =>
       "{name} asks {names[seen.birds[offer.asked].owner]} to swap {pair(seen, offer)}."
+        + payment(seen, names, offer, "would pay")
     :swapped(offer) if seen.birds[offer.asker].owner == actor => "{name} swaps {pair(seen, offer)}."
-    :swapped(offer) => "{name} agrees, and {pair(seen, offer)} change places."
+    :swapped(offer) =>
+      "{name} agrees, and {pair(seen, offer)} change places." + payment(seen, names, offer, "pays")
     :declined(_) => "{name} refuses."
     :passed => "{name} stands still."
   }
@@ -36,6 +38,14 @@ pub fn deed(seen: View, names: [Text], actor: Seat, done: Deed) -> Text {
 
 fn pair(seen: View, offer: Offer) -> Text {
   "{bird_name(seen, offer.asker)} and {bird_name(seen, offer.asked)}"
+}
+
+// A row that says who pays whom, if the offer has a price.
+fn payment(seen: View, names: [Text], offer: Offer, verb: Str) -> Text {
+  if offer.price == 0 { return "" }
+  (asker, asked) = (seen.birds[offer.asker].owner, seen.birds[offer.asked].owner)
+  (payer, payee) = if offer.price > 0 { (asker, asked) } else { (asked, asker) }
+  "\n{names[payer]} {verb} {names[payee]} {offer.price.abs()} fish."
 }
 
 pub fn gust(seen: View, names: [Text], blown: Gust) -> Text {
@@ -60,8 +70,15 @@ pub fn prompt(seen: View) -> Text {
   offer = seen.offer
     else return "Your turn: move BIRD SPOT, swap BIRD BIRD, or pass. For ideas: moves BIRD"
   (mine, other) = (bird_name(seen, offer.asked), bird_name(seen, offer.asker))
-  "{other} asks for {mine}'s place. To agree: swap {mine} {other}. To refuse: no"
+  "{other} asks for {mine}'s place. To agree: swap {mine} {other}{price_words(-offer.price)}. To refuse: no"
 }
+
+// What a player types after the birds to name this price.
+fn price_words(price: Price) -> Text {
+  if price > 0 { " pay {price}" } else if price < 0 { " get {-price}" } else { "" }
+}
+
+pub const price_rule = "A price is pay or get, then a whole number from 1 up to what the payer has."
 
 pub table refusal(reason: Refusal) -> Str {
   :game_over          => "The game is over."
@@ -70,6 +87,9 @@ pub table refusal(reason: Refusal) -> Str {
   :not_neighbors      => "Those two aren't neighbors."
   :would_split        => "That bird can't leave, or the huddle would split."
   :no_way_through     => "That bird has no way there. For the spots that it can reach: moves BIRD"
+  :price_on_own_birds => "A swap of your own two birds takes no price."
+  :too_few_fish       => "Whoever would pay doesn't have that many fish."
+  :other_terms        => "Those aren't the terms on offer. For the line that agrees: look"
   :answer_first       => "You've been asked to swap. Agree to that swap, or say no."
   :nothing_to_decline => "Nobody is asking you to swap."
 }

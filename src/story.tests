@@ -10,6 +10,16 @@ test "a swap is told from the asking to the answer" {
   expect deed(seen, names, 1, :swapped(Offer { asker: 4, asked: 5 })) == "bob swaps B1 and B2."
 }
 
+test "an offer and its payment say who pays whom" {
+  (paying, getting) =
+    (Offer { asker: 0, asked: 4, price: 3 }, Offer { asker: 0, asked: 4, price: -1 })
+  seen = bobs_view()
+  expect deed(seen, names, 0, :asked(paying)).ends_with("B1.\nann would pay bob 3 fish.")
+  expect deed(seen, names, 0, :asked(getting)).ends_with("B1.\nbob would pay ann 1 fish.")
+  expect deed(seen, names, 1, :swapped(paying)).ends_with("places.\nann pays bob 3 fish.")
+  expect deed(seen, names, 1, :swapped(getting)).ends_with("places.\nbob pays ann 1 fish.")
+}
+
 test "a gust lists the losses of the birds that had eggs" {
   wind = Wind { from: :west, strength: :gale }
   blown = Gust { wind, losses: List.filled_by(12, bird => bird), lost_eggs: [1] }

@@ -31,6 +31,7 @@ pub type RoomCommand =
 pub type Move =
   | shuffle(bird: Text, spot: Int)
   | swap(mine: Text, other: Text, price: Price?)
+  | counter(mine: Text, other: Text, price: Price?)
   | decline
   | pass
 
@@ -58,6 +59,7 @@ pub fn parse(line: Str) -> Command? {
     ["moves", bird] => :in_room(:moves(bird))
     ["move", bird, spot] => :in_room(:play(:shuffle(bird, try spot.to_int())))
     ["swap", mine, other, ..] => :in_room(:play(:swap(mine, other, parse_price(words[3..]))))
+    ["counter", mine, other, ..] => :in_room(:play(:counter(mine, other, parse_price(words[3..]))))
     ["no"] => :in_room(:play(:decline))
     ["pass"] => :in_room(:play(:pass))
     ["leave"] => :leave

@@ -28,8 +28,9 @@ pub type Price = Int where -most_fish <= it <= most_fish
 // A bird has its egg for as long as it has any warmth.
 data Bird { owner: Seat, warmth: Size, turns_in_the_wind: Size = 0 }
 
-// The owner of `asker` wants it to change places with `asked`, and has named this price.
-pub data Offer { asker: BirdId, asked: BirdId, price: Price = 0 }
+// The owner of `asker` wants it to change places with `asked`, and has named this price. A counter
+// is an offer from the other side, which takes the place of the first.
+pub data Offer { asker: BirdId, asked: BirdId, price: Price = 0, is_counter: Bool = false }
 
 // `fish` has what each seat holds. `round` counts from 0, and `turn` is how many players have had
 // their turn in it.
@@ -59,6 +60,7 @@ pub type Game {
 pub type Action =
   | shuffle(bird: BirdId, to: Cell)
   | swap(mine: BirdId, other: BirdId, price: Price)
+  | counter(mine: BirdId, other: BirdId, price: Price)
   | decline
   | pass
 
@@ -73,7 +75,10 @@ pub type Refusal =
   | too_few_fish
   | answer_first
   | other_terms
-  | nothing_to_decline
+  | nothing_to_answer
+  | other_birds
+  | same_terms
+  | already_countered
 
 // What an action did. Everyone may be told this.
 pub type Deed =
@@ -214,9 +219,18 @@ pub fn Game.play(edit self, seat: Seat, action: Action) -> Outcome fails Refusal
 
   // Nobody acts out of turn or after the last round, and only the owner who was asked can answer.
   claim if succeeds { old @round < 12 and is_awaited(old self, seat) }
+
+  // An answer ends the exchange, unless it's the one counter that's allowed. So a turn is three
+  // actions at most.
   claim if succeeds and old @offer is some(offer) {
-    @offer is none and (action is :decline or is_agreement(action, offer))
+    if @offer is some(next) {
+      not offer.is_counter and next.is_counter and is_counter_to(action, offer)
+    } else {
+      action is :decline or is_agreement(action, offer)
+    }
   }
+
+  claim if succeeds and old @offer is none and @offer is some(offer) { not offer.is_counter }
 
   // What everyone is told is what the player chose, and what happened.
   claim if succeeds { is_true_account(old self, self, seat, action, result.deed) }
@@ -270,6 +284,17 @@ pub fn Game.play(edit self, seat: Seat, action: Action) -> Outcome fails Refusal
       and @huddle.cells[offer.asked] == (old @huddle).cells[offer.asker]
   }
 
+  // A first offer can be countered with any other price that the payer has.
+  claim if not (old self).is_over()
+      and old @offer is some(offer)
+      and seat == (old @birds)[offer.asked].owner
+      and action is :counter(_, _, price) {
+    succeeds
+      == (not offer.is_counter
+        and is_counter_to(action, offer)
+        and is_payable(old @fish, seat, (old @birds)[offer.asker].owner, price))
+  }
+
   // A bird that shuffles has a way there with no gap that's too narrow, and the rest stay in one
   // piece while it's on its way.
   claim if succeeds and action is :shuffle(bird, to) {
@@ -290,7 +315,7 @@ pub fn Game.play(edit self, seat: Seat, action: Action) -> Outcome fails Refusal
     succeeds and result.deed is not :asked(_) and @huddle.cells == (old @huddle).cells
   }
 
-  // Every action but asking uses up a turn, and the last turn of a round ends it.
+  // Every action but asking or countering uses up a turn, and the last turn of a round ends it.
   claim if succeeds and result.deed is not :asked(_) {
     if old @turn + 1 < old @player_count {
       @round == old @round and @turn == old @turn + 1
@@ -345,7 +370,18 @@ pub fn Game.play(edit self, seat: Seat, action: Action) -> Outcome fails Refusal
 }
 
 spec fn is_proposal(action: Action, offer: Offer) -> Bool {
-  action == :swap(offer.asker, offer.asked, offer.price)
+  if offer.is_counter {
+    action == :counter(offer.asker, offer.asked, offer.price)
+  } else {
+    action == :swap(offer.asker, offer.asked, offer.price)
+  }
+}
+
+spec fn is_counter_to(action: Action, offer: Offer) -> Bool {
+  action is :counter(mine, other, price)
+    and mine == offer.asked
+    and other == offer.asker
+    and price != -offer.price
 }
 
 spec fn is_agreement(action: Action, offer: Offer) -> Bool {
@@ -382,7 +418,7 @@ spec fn is_chosen(game: Game, seat: Seat, action: Action, bird: Int) -> Bool {
     :shuffle(moved, _) => is_own and bird == moved
     :swap(mine, other, _) => (is_own and (bird == mine or bird == other))
       or (bird == other and game.offer is some(offer) and is_agreement(action, offer))
-    :decline | :pass => false
+    :counter(_, _, _) | :decline | :pass => false
   }
 }
 
@@ -477,7 +513,7 @@ fn Game.take_turn(edit self, seat: Seat, action: Action) -> Deed fails Refusal {
 
       @ask(offer)
     }
-    :decline => fail Refusal.nothing_to_decline
+    :counter(_, _, _) | :decline => fail Refusal.nothing_to_answer
     :pass => :passed
   }
 }
@@ -501,6 +537,12 @@ fn Game.answer(edit self, offer: Offer, action: Action) -> Deed fails Refusal {
       @fish[@birds[offer.asker].owner] -= offer.price
       @fish[@birds[offer.asked].owner] += offer.price
       :swapped(offer)
+    }
+    :counter(mine, other, price) => {
+      if offer.is_counter { fail Refusal.already_countered }
+      if mine != offer.asked or other != offer.asker { fail Refusal.other_birds }
+      if price == -offer.price { fail Refusal.same_terms }
+      @ask(Offer { asker: mine, asked: other, price, is_counter: true })
     }
     :decline => {
       @offer = none

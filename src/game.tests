@@ -69,7 +69,7 @@ test "a player moves only their own birds, and only in their turn" {
   expect game.play(0, :shuffle(4, lee)) fails :not_your_bird
   expect game.play(0, :swap(4, 0, 0)) fails :not_your_bird
   expect game.play(0, :swap(0, each(0, 2, 5), 0)) fails :not_neighbors
-  expect game.play(0, :decline) fails :nothing_to_decline
+  expect game.play(0, each(Action.decline, :counter(1, 5, 0))) fails :nothing_to_answer
   expect game.play(0, :shuffle(0, lee)).deed == :shuffled(0, 7)
   expect game.huddle.cells[0] == lee and game.awaited() == 1
 }
@@ -122,6 +122,29 @@ test "a price goes up to what its payer has now" {
   expect game.play(1, :swap(5, 9, -28)).deed is :asked(_)
 }
 
+test "a counter replaces the offer, once, and only the first asker's turn is used up" {
+  var game = three_rows()
+  _ = game.play(0, :swap(1, 5, 0))
+  expect game.play(each(0, 2), :counter(5, 1, -4)) fails :not_your_turn
+  expect game.play(
+    1,
+    each(Action.counter(5, 2, -4), :counter(4, 1, -4), :counter(1, 5, 4)),
+  ) fails :other_birds
+  expect game.play(1, :counter(5, 1, 0)) fails :same_terms
+  expect game.play(1, :counter(5, 1, each(11, -11))) fails :too_few_fish
+
+  _ = game.play(1, :counter(5, 1, -4))
+  expect game.play(1, :swap(5, 1, 0)) fails :not_your_turn
+  expect game.play(0, :swap(1, 5, 0)) fails :other_terms
+  expect game.play(0, :counter(1, 5, 2)) fails :already_countered
+
+  is_agreed = each(true, false)
+  _ = game.play(0, if is_agreed { :swap(1, 5, 4) } else { :decline })
+  expect game.fish == if is_agreed { [6, 14, 10] } else { [10, 10, 10] }
+  expect (game.huddle != drawn(block)) == is_agreed
+  expect game.offer is none and game.turn == 1
+}
+
 test "the wind takes warmth and eggs, and then the huddle creeps downwind" {
   var game = three_rows(warmth: 9)
   expect game.wait_out_turn().gust is none and game.wait_out_turn().gust is none
@@ -153,10 +176,11 @@ test "no answer to any action gives away another player's warmth" (seed: u32) {
   for _ in 0..100 {
     seat = one.awaited()
     bird = rng.choice(one.view(seat).flock(seat)) else panic("a player has birds")
-    action: Action = match (rng.below(3), one.offer) {
+    action: Action = match (rng.below(4), one.offer) {
       (0, _) => :shuffle(bird, rng.choice(one.huddle.rim()) else panic("a huddle has a rim"))
       (1, none) => :swap(bird, rng.below(bird_count), rng.between(-2, 2))
       (1, some(offer)) => :swap(offer.asked, offer.asker, -offer.price)
+      (2, some(offer)) => :counter(offer.asked, offer.asker, rng.between(-2, 2))
       else => one.default_action()
     }
 

@@ -158,13 +158,19 @@ fn random_bird(edit rng: random.Rng) -> Text {
   "{["a", "b", "c"][rng.below(3)]}{rng.between(0, 4)}"
 }
 
+fn random_deal(edit rng: random.Rng) -> Text {
+  terms = ["", "", "pay 1", "get 1", "pay 10", "get 11", "pay 0"][rng.below(7)]
+  "{random_bird(edit rng)} {random_bird(edit rng)} {terms}"
+}
+
 fn random_line(edit rng: random.Rng, codes: [Text]) -> Text {
   match rng.below(100) {
     0 => "leave"
     1..=3 => rng.choice(codes) else "rejoin a 0"
     4..=9 => "moves {random_bird(edit rng)}"
     10..=29 => "move {random_bird(edit rng)} {rng.between(0, 20)}"
-    30..=49 => "swap {random_bird(edit rng)} {random_bird(edit rng)}"
+    30..=49 => "swap {random_deal(edit rng)}"
+    50..=54 => "counter {random_deal(edit rng)}"
     else => rng.choice(lines) else panic("there are lines")
   }
 }

@@ -546,7 +546,8 @@ test "with long turns, a player may be silent for over an hour" with scenarios {
 }
 
 // Ann goes first in round 1 and last in round 2, which is the longest that anyone waits. Here each
-// turn in between asks for a swap if it can, and everyone acts with only seconds to spare.
+// turn in between asks for a swap if it can and is countered, and everyone acts with only seconds
+// to spare.
 test "nobody who acts in time is cut off, however long turns are" with scenarios {
   minutes = each(2, 5, 45, 600)
   typed_early = each("", "pa")
@@ -562,7 +563,10 @@ test "nobody who acts in time is cut off, however long turns are" with scenarios
       wait(thinking_time)
       asked = ask_anyone(names, seat) else continue
       wait(thinking_time)
-      expect send(names[asked], "no").contains("{names[asked]} refuses.")
+      birds = agreeing_line(receive(names[asked])).trim_prefix("swap ")
+      expect send(names[asked], "counter {birds} get 1").contains("{names[asked]} counters")
+      wait(thinking_time)
+      expect send(names[seat], "no").contains("{names[seat]} refuses.")
     }
 
     wait(thinking_time)
@@ -570,6 +574,11 @@ test "nobody who acts in time is cut off, however long turns are" with scenarios
     expect news.contains("Round 3 of 12")
     expect not news.contains("out of time") and not news.contains("lost their connection")
   })
+}
+
+fn agreeing_line(screen: Str) -> Text {
+  last_line = screen.lines().last() else panic("something was sent")
+  last_line.cut_text("To agree: ").1?.strip_suffix(". To refuse: no") else panic("it's a prompt")
 }
 
 // Has one of four players ask anyone but ann for a swap, or else pass. Returns who was asked.
@@ -695,6 +704,7 @@ test "a bad price is refused with a reason, and the turn's clock runs on" with s
     }
 
     expect ask_flock("A", 6, "pay 1").2 == "A swap of your own two birds takes no price.\n"
+    expect send("ann", "counter a1 b2") == "Nobody is asking you to swap.\n"
     expect receive("bob") == ""
     wait(10s)
     expect receive("bob").starts_with("* ann is out of time.\nann stands still.\n")
@@ -731,5 +741,88 @@ test "the room's next game begins with ten fish each again" with scenarios {
 
     expect receive("ann").contains("The storm is over.")
     expect fish_in(send("ann", "start")) == "Fish: ann 10, bob 10"
+  })
+}
+
+test "a counter replaces the offer, and is shown again to a player who rejoins" with scenarios {
+  with_server(() => {
+    before = start_pair()
+    (a, b) = ask_bob(terms: "pay 2")
+    _ = receive("bob")
+    expect send("bob", "counter {b} {a} get 2").starts_with("Those are the terms on offer already.")
+    expect send("bob", "counter {b} {a} get 11").starts_with("Whoever would pay doesn't have")
+    expect send("bob", "counter {b} {a} get 0").starts_with("A price is pay or get")
+    expect send("bob", "counter {b} {a} get 5")
+      == "bob counters: swap {b} and {a}.\nann would pay bob 5 fish.\nWaiting for ann.\n"
+    _ = receive("ann")
+    expect send("ann", "swap {a} {b} pay 2").starts_with("Those aren't the terms on offer.")
+    expect send("ann", "counter {a} {b} pay 4").starts_with("You can't counter a counter.")
+
+    close("ann")
+    line = agreeing_line(send("new", "ann\n{rejoin_line(before)}"))
+    expect line == "swap {a} {b} pay 5"
+    expect send("new", line).ends_with("ann pays bob 5 fish.\nWaiting for bob.\n")
+    after = receive("bob")
+    expect place_of(a, after) == place_of(b, before) and fish_in(after) == "Fish: ann 5, bob 15"
+  })
+}
+
+test "however a counter ends, the next turn is the next player's" with scenarios {
+  with_server(() => {
+    before = start_trio()[0]
+    (a, c, _) = ask_flock("C", 4, "get 4")
+    wait(100s)
+    _ = send("cy", "counter {c} {a}")
+    expect receive("bob")
+      == "ann asks cy to swap {a} and {c}.\ncy would pay ann 4 fish.\nWaiting for cy.\n"
+        + "cy counters: swap {c} and {a}, with no fish.\nWaiting for ann.\n"
+    wait(115s)
+    expect receive("bob") == ""
+
+    answer = each("swap {a} {c}", "no", "")
+    if answer == "" { wait(7s) } else { _ = send("ann", answer) }
+    after = receive("bob")
+    expect after.contains("Your turn") and fish_in(after) == "Fish: ann 10, bob 10, cy 10"
+    expect place_of(a, after) == place_of(if answer.starts_with("swap") { c } else { a }, before)
+  })
+}
+
+test "a counter to a player who has left is refused at once" with scenarios {
+  with_server(() => {
+    before = start_trio()[0]
+    (a, b) = ask_bob(flock_size: 4, terms: "pay 3")
+    _ = send("ann", "leave")
+    _ = receive("bob")
+    after = send("bob", "counter {b} {a} get 4")
+    expect after.contains("\nann refuses.\n") and after.contains("Your turn")
+    expect place_of(a, after) == place_of(a, before)
+    expect fish_in(after) == "Fish: ann 10, bob 10, cy 10"
+  })
+}
+
+test "a counter can be accepted after the player who named it has left" with scenarios {
+  with_server(() => {
+    _ = start_trio()
+    (a, b) = ask_bob(flock_size: 4)
+    _ = send("bob", "counter {b} {a} pay 1\nleave")
+    _ = receive("cy")
+    expect send("ann", "swap {a} {b} get 1").contains("bob pays ann 1 fish.")
+    expect fish_in(receive("cy")) == "Fish: ann 11, bob 9, cy 10"
+  })
+}
+
+test "when everyone answers a counter at once, it's paid once" with scenarios {
+  with_server(() => {
+    _ = start_trio()
+    (a, b) = ask_bob(flock_size: 4, terms: "pay 2")
+    _ = send("bob", "counter {b} {a} get 5")
+    lines = [
+      "swap {a} {b} pay 5\n".repeat(2),
+      "counter {b} {a} get 9\nno",
+      "swap {a} {b} pay 5\nno",
+    ]
+    _ = simulate(only: [], () => tasks.map_index(3, seat => send(trio[seat], lines[seat])))
+    _ = receive("cy")
+    expect fish_in(send("cy", "look")) == "Fish: ann 5, bob 15, cy 10"
   })
 }

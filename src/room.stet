@@ -364,6 +364,8 @@ fn Room.action_for(self, client: ClientId, move: Move) -> Action fails Refused {
     }
     :swap(mine, other, price) =>
       :swap(bird_named(seen, mine), bird_named(seen, other), valid_price(price))
+    :counter(mine, other, price) =>
+      :counter(bird_named(seen, mine), bird_named(seen, other), valid_price(price))
     :decline => :decline
     :pass => :pass
   }
@@ -376,6 +378,10 @@ spec fn is_meant(seen: View, move: Move, action: Action) -> Bool {
       and board.find_bird(seen, name) == bird
       and board.find_spot(seen, spot) == to
     :swap(my_name, other_name, named) => action is :swap(mine, other, price)
+      and named == price
+      and board.find_bird(seen, my_name) == mine
+      and board.find_bird(seen, other_name) == other
+    :counter(my_name, other_name, named) => action is :counter(mine, other, price)
       and named == price
       and board.find_bird(seen, my_name) == mine
       and board.find_bird(seen, other_name) == other
@@ -431,7 +437,7 @@ pub fn Room.is_overdue(self, now: MonotonicTime, turn_time: Duration) -> Bool {
     }
 }
 
-// If the awaited player's time is up, they pass, or refuse the swap that they were asked for.
+// If the awaited player's time is up, they pass, or refuse the offer or the counter.
 // A deserted game is given up.
 pub fn Room.keep_time(edit self, now: MonotonicTime, turn_time: Duration) {
   claim if not (old self).is_overdue(now, turn_time) { identical(self, old self) }

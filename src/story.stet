@@ -25,6 +25,10 @@ pub fn deed(seen: View, names: [Text], actor: Seat, done: Deed) -> Text {
   name = names[actor]
   match done {
     :shuffled(bird, steps) => "{name} shuffles {bird_name(seen, bird)} {steps.with_noun("step", "steps")} around the outside."
+    :asked(offer) if offer.is_counter and offer.price == 0 =>
+      "{name} counters: swap {pair(seen, offer)}, with no fish."
+    :asked(offer) if offer.is_counter =>
+      "{name} counters: swap {pair(seen, offer)}." + payment(seen, names, offer, "would pay")
     :asked(offer) =>
       "{name} asks {names[seen.birds[offer.asked].owner]} to swap {pair(seen, offer)}."
         + payment(seen, names, offer, "would pay")
@@ -91,7 +95,10 @@ pub table refusal(reason: Refusal) -> Str {
   :too_few_fish       => "Whoever would pay doesn't have that many fish."
   :other_terms        => "Those aren't the terms on offer. For the line that agrees: look"
   :answer_first       => "You've been asked to swap. Agree to that swap, or say no."
-  :nothing_to_decline => "Nobody is asking you to swap."
+  :nothing_to_answer  => "Nobody is asking you to swap."
+  :other_birds        => "A counter names the same two birds as the offer, with your own first."
+  :same_terms         => "Those are the terms on offer already. To agree, type swap in place of counter."
+  :already_countered  => "You can't counter a counter. Agree to it, or say no."
 }
 
 // The points as they would be if the storm ended now.

@@ -71,8 +71,8 @@ pub fn handle_connection(edit connection: listener.Connection, turn_time: Durati
 }
 
 // A player may be waiting for friends, or for nearly two rounds, in which each turn may wait for
-// both a move and an answer.
-fn silence_allowed(turn_time: Duration) -> Duration { max(1h, turn_time * (2 * max_players * 2)) }
+// an offer, a counter and an answer.
+fn silence_allowed(turn_time: Duration) -> Duration { max(1h, turn_time * (2 * max_players * 3)) }
 
 // Returns none if there's something to send first.
 fn next_line(edit connection: listener.Connection, id: ClientId) -> Text? {

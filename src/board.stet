@@ -125,11 +125,7 @@ fn bird_entry(seen: View, bird: BirdId) -> Text {
   name = bird_name(seen, bird)
   if not seen.birds[bird].has_egg { return "{name} no egg" }
   warmth = seen.birds[bird].warmth.map(amount => "{amount}") else "??"
-  "{name} {warmth.pad_start(2)}-{coming_loss(seen, bird)}"
-}
-
-fn coming_loss(seen: View, bird: BirdId) -> Int {
-  heat_loss(seen.huddle, seen.huddle.cells[bird], seen.forecast[0])
+  "{name} {warmth.pad_start(2)}-{seen.coming_loss(bird)}"
 }
 
 // Lists where a bird could shuffle to, with what it would lose there, from the warmest spot down.
@@ -148,7 +144,7 @@ pub fn moves(seen: View, bird: BirdId) -> Text {
   }
 
   spots.sort()
-  var text = "{name} loses {coming_loss(seen, bird)} where it stands. It would lose"
+  var text = "{name} loses {seen.coming_loss(bird)} where it stands. It would lose"
   for equals in spots.chunks_by(spot => spot.0) {
     loss = "{equals[0].0}".pad_start(4)
     text.add("\n{loss} at spot {equals.map(spot => "{spot.1}").join(" or ")}")

@@ -578,7 +578,7 @@ test "nobody who acts in time is cut off, however long turns are" with scenarios
 
 fn agreeing_line(screen: Str) -> Text {
   last_line = screen.lines().last() else panic("something was sent")
-  last_line.cut_text("To agree: ").1?.strip_suffix(". To refuse: no") else panic("it's a prompt")
+  last_line.strip_prefix("To agree: ")?.strip_suffix(". To refuse: no") else panic("it's a prompt")
 }
 
 // Has one of four players ask anyone but ann for a swap, or else pass. Returns who was asked.
@@ -825,4 +825,28 @@ test "when everyone answers a counter at once, it's paid once" with scenarios {
     _ = receive("cy")
     expect fish_in(send("cy", "look")) == "Fish: ann 5, bob 15, cy 10"
   })
+}
+
+test "the losses that an offer shows are those that the board then gives, and look repeats them"
+    with scenarios {
+  with_server(() => {
+    before = start_pair()
+    (a, b) = ask_bob(terms: "get 2")
+    asked = receive("bob")
+    expect asked.ends_with(send("bob", "look")) and flocks_revealed(asked) == "B"
+
+    after = send("bob", agreeing_line(asked))
+    for bird in [a, b] {
+      expect asked.contains(
+        "{bird} would lose {loss_of(bird, after)} this round with the swap, and {loss_of(bird, before)} without it."
+      )
+    }
+  })
+}
+
+// Reads the bird's coming loss from an entry on the board, such as "A1 ??-8".
+fn loss_of(bird: Str, screen: Str) -> Text {
+  entry = screen.cut_text("Warmth, and").1?.cut_text("{bird} ").1?.words().first()
+    else panic("it's listed")
+  entry.cut('-').1 else panic("it has its egg")
 }

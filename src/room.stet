@@ -189,7 +189,7 @@ fn Room.show(edit self, seat: Seat, screen: Screen) {
 fn draw(seen: View, names: [Text], screen: Screen) -> Text {
   match screen {
     :board => board.show(seen, names)
-    :prompt => story.prompt(seen)
+    :prompt => story.prompt(seen, names)
     :standings => story.standings(seen, names)
     :moves(name) =>
       board.moves(seen, bird_named(seen, name) catch refused { return refused.reason })

@@ -70,11 +70,33 @@ pub fn gust(seen: View, names: [Text], blown: Gust) -> Text {
 }
 
 // Tells the player who is awaited what they can do.
-pub fn prompt(seen: View) -> Text {
+pub fn prompt(seen: View, names: [Text]) -> Text {
   offer = seen.offer
     else return "Your turn: move BIRD SPOT, swap BIRD BIRD, or pass. For ideas: moves BIRD"
   (mine, other) = (bird_name(seen, offer.asked), bird_name(seen, offer.asker))
-  "{other} asks for {mine}'s place. To agree: swap {mine} {other}{price_words(-offer.price)}. To refuse: no"
+  var text = if offer.is_counter {
+    "The counter is to swap {mine} and {other}"
+  } else {
+    "{other} asks for {mine}'s place"
+  }
+
+  text.add(if offer.price == 0 { ", with no fish." } else { "." })
+  text.add(payment(seen, names, offer, "would pay"))
+  text.add(
+    "\n  {stakes(seen, offer.asked, offer.asker)}\n  {stakes(seen, offer.asker, offer.asked)}"
+  )
+  if not offer.is_counter {
+    text.add("\nFor other terms: counter {mine} {other}, then get N, pay N or nothing")
+  }
+
+  text + "\nTo agree: swap {mine} {other}{price_words(-offer.price)}. To refuse: no"
+}
+
+// Like the board, this gives each place's whole loss, however little warmth the bird has left.
+fn stakes(seen: View, bird: BirdId, other: BirdId) -> Text {
+  name = bird_name(seen, bird)
+  if not seen.birds[bird].has_egg { return "{name} has no egg, and loses nothing either way." }
+  "{name} would lose {seen.coming_loss(other)} this round with the swap, and {seen.coming_loss(bird)} without it."
 }
 
 // What a player types after the birds to name this price.

@@ -5,7 +5,13 @@ test "a swap is told from the asking to the answer" {
   offer = Offer { asker: 0, asked: 4 }
   seen = View { ..bobs_view(), offer }
   expect deed(seen, names, 0, :asked(offer)) == "ann asks bob to swap A1 and B1."
-  expect prompt(seen) == "A1 asks for B1's place. To agree: swap B1 A1. To refuse: no"
+  expect prompt(seen, names) == """
+    A1 asks for B1's place, with no fish.
+      B1 would lose 12 this round with the swap, and 8 without it.
+      A1 would lose 8 this round with the swap, and 12 without it.
+    For other terms: counter B1 A1, then get N, pay N or nothing
+    To agree: swap B1 A1. To refuse: no
+    """
   expect deed(seen, names, 1, :swapped(offer)) == "bob agrees, and A1 and B1 change places."
   expect deed(seen, names, 1, :swapped(Offer { asker: 4, asked: 5 })) == "bob swaps B1 and B2."
 }
@@ -18,6 +24,39 @@ test "an offer and its payment say who pays whom" {
   expect deed(seen, names, 0, :asked(getting)).ends_with("B1.\nbob would pay ann 1 fish.")
   expect deed(seen, names, 1, :swapped(paying)).ends_with("places.\nann pays bob 3 fish.")
   expect deed(seen, names, 1, :swapped(getting)).ends_with("places.\nbob pays ann 1 fish.")
+}
+
+test "whoever must answer a counter is shown its terms, and isn't invited to counter back" {
+  offer = Offer { asker: 1, asked: 5, price: -5, is_counter: true }
+  expect prompt(View { ..bobs_view(), offer }, names) == """
+    The counter is to swap B2 and A2.
+    bob would pay ann 5 fish.
+      B2 would lose 4 this round with the swap, and 2 without it.
+      A2 has no egg, and loses nothing either way.
+    To agree: swap B2 A2 pay 5. To refuse: no
+    """
+}
+
+test "all that's said of a deal fits 80 columns, with the longest names and any price" {
+  long_names = ["a", "b", "c"].map(letter => letter.repeat(16))
+  offer = Offer {
+    asker: each(0, 1),
+    asked: 4,
+    price: each(-40, 0, 40),
+    is_counter: each(true, false),
+  }
+
+  seen = View { ..bobs_view(), offer, fish: [40, 40, 40] }
+  screens: List<Text> = [
+    prompt(seen, long_names),
+    deed(seen, long_names, 0, :asked(offer)),
+    deed(seen, long_names, 1, :swapped(offer)),
+    standings(seen, long_names),
+    price_rule,
+  ]
+
+  for screen in screens { expect screen.lines().all(line => line.size <= 80) }
+  for reason in Refusal.all { expect refusal(reason).size <= 80 }
 }
 
 test "a gust lists the losses of the birds that had eggs" {

@@ -48,6 +48,12 @@ SPEC.md left these eight open, and the owner has settled each as it was built.
   egg. It names a price if it can spare the warmth and the asker can pay.
 - A bot that would accept a deal also accepts the same swap at a better price.
 - A bot offers fish to shelter an egg that's in danger, and never pays for a bird with no egg.
+- A bot prices a swap at a fish for each 2 warmth, rounded up, or all that the payer has if that's
+  less. It offers that, and counters with it, but agrees without a price where it loses nothing.
+- A bot's egg is in danger if this round's loss, and 5 in each round after, would use up its warmth.
+  It can spare the warmth if its egg wouldn't be in danger in the other place. Otherwise it refuses
+  any price.
+- A bot asks for swaps only in every other round, and not if a move of its own looks better.
 - When three bots play a person who only passes and refuses, fish change hands in at least half of
   the games, and the colony earns its bonus in at least a fifth.
 

@@ -1,11 +1,12 @@
 // A computer player. It sees only what a person in its seat would, and looks one round ahead.
-import ./game { Action, Offer }
+import ./game { Action, Offer, Price }
 import ./huddle { BirdId, Huddle, bird_count }
 import ./score
 import ./view { View }
 import ./weather { heat_loss, round_count }
 
 const usual_loss = 5  // about what a bird loses in a round, over a whole storm
+const warmth_per_fish = 2
 
 // A way to use the turn, and how much the bot would mind the next wind afterward.
 data Plan { action: Action, worry: Int }
@@ -27,11 +28,13 @@ pub fn choose(seen: View) -> Action {
       if not seen.huddle.cells[bird].touches(seen.huddle.cells[other]) { continue }
       is_sure = seen.birds[other].owner == seen.seat
       if not is_sure and not would_ask(seen, bird) { continue }
+      price = if is_sure { 0 } else { price_limit(seen, bird, other) else continue }
 
-      // Another owner may well refuse, so only a fifth of the gain counts.
+      // Another owner may well refuse, so only a fifth of the gain counts, or half if it's paid.
       swapped = worry_after_swap(seen, bird, other)
-      expected = if is_sure { swapped } else { (swapped + 4 * worry_now) / 5 }
-      plans.push(Plan { action: :swap(bird, other, 0), worry: expected })
+      odds = if is_sure { 1 } else if price > 0 { 2 } else { 5 }
+      expected = (swapped + (odds - 1) * worry_now) / odds
+      plans.push(Plan { action: :swap(bird, other, price), worry: expected })
     }
   }
 
@@ -41,25 +44,41 @@ pub fn choose(seen: View) -> Action {
 // A bot doesn't remember being refused. So as not to pester, it asks only in every other round, and
 // only for a bird that's short of warmth.
 fn would_ask(seen: View, bird: BirdId) -> Bool {
-  (seen.round + seen.seat) % 2 == 0 and spare_warmth(seen, bird) < 0
+  (seen.round + seen.seat) % 2 == 0 and is_short(seen, bird, seen.coming_loss(bird))
 }
 
-// It supposes that whoever asks is cold, and agrees if its own bird can spare the warmth.
+// It agrees to any price up to its limit, and otherwise names that limit if it may.
 fn answer(seen: View, offer: Offer) -> Action {
-  if offer.price < 0 { return :decline }
-  asker_cell = seen.huddle.cells[offer.asker]
-  is_harmless = worry_after_swap(seen, offer.asked, offer.asker) <= worry(seen, seen.huddle)
-  spare = spare_warmth(seen, offer.asked)
-  is_affordable = spare >= heat_loss(seen.huddle, asker_cell, seen.forecast[0])
-  if is_harmless or (is_affordable and score.is_thriving(seen.birds)) {
-    :swap(offer.asked, offer.asker, -offer.price)
-  } else {
-    :decline
-  }
+  limit = price_limit(seen, offer.asked, offer.asker) else return :decline
+  if -offer.price <= limit { return :swap(offer.asked, offer.asker, -offer.price) }
+  if offer.is_counter { :decline } else { :counter(offer.asked, offer.asker, limit) }
 }
 
-fn spare_warmth(seen: View, bird: BirdId) -> Int {
-  (seen.birds[bird].warmth else panic("a player sees their own birds")) - warmth_needed(seen)
+// The most that the bot would pay for this swap, which is negative if it has to be paid. Returns
+// none if no price will do. Its bird's warmth decides whether it deals, but never the amount, which
+// everyone hears.
+fn price_limit(seen: View, mine: BirdId, other: BirdId) -> Price? {
+  if not seen.birds[mine].has_egg { return 0 }
+  (here, there) = (seen.coming_loss(mine), seen.coming_loss(other))
+  if there <= here {
+    return if is_short(seen, mine, here) {
+      min(worth(here - there), seen.fish[seen.seat])
+    } else {
+      0
+    }
+  }
+
+  their_fish = seen.fish[seen.birds[other].owner]
+  if their_fish == 0 or is_short(seen, mine, there) { return none }
+  -min(worth(there - here), their_fish)
+}
+
+fn worth(warmth: Int) -> Int { warmth.ceil_div(warmth_per_fish) }
+
+// Whether the bird would run out before the storm ends, with this loss now and the usual one after.
+fn is_short(seen: View, bird: BirdId, loss: Int) -> Bool {
+  warmth = seen.birds[bird].warmth else panic("a player sees their own birds")
+  warmth <= loss + usual_loss * (round_count - seen.round - 1)
 }
 
 fn warmth_needed(seen: View) -> Int { usual_loss * (round_count - seen.round) }

@@ -41,8 +41,15 @@ test "a bot usually beats a player who does nothing" {
   expect wins >= 60  // Over many games, it wins outright about seven times in ten.
 }
 
-// Bird 4, at the windward end, asks for bird 5's place in the middle.
-fn asked_with(warmth: Size) -> View {
+test "three bots trade fish and often earn the bonus, beside a person who does nothing" {
+  set_time_limit(120s)
+  endings = List.filled_by(60, seed => play_out(4, seed, idlers: 1))
+  expect endings.count(seen => seen.fish != [10, 10, 10, 10]) >= 30
+  expect endings.count(seen => score.is_thriving(seen.birds)) >= 12
+}
+
+// Bird 4, at the windward end, asks for bird 5's place in the middle. They stand to lose 8 and 2.
+fn asked_with(warmth: Size, price: Price = 0) -> View {
   View {
     seat: 1,
     player_count: 2,
@@ -56,13 +63,98 @@ fn asked_with(warmth: Size) -> View {
     fish: [10, 10],
     round: 6,
     forecast: [Wind { from: :west, strength: :gale }],
-    offer: Offer { asker: 4, asked: 5 },
+    offer: Offer { asker: 4, asked: 5, price },
   }
 }
 
-test "a bot takes a turn in the wind for a warm bird, but not for a cold one" {
-  expect choose(asked_with(warmth: 60)) == :swap(5, 4, 0)
-  expect choose(asked_with(warmth: 20)) == :decline
+test "a bot sells a warm bird's shelter, but not a cold one's" {
+  expect choose(asked_with(warmth: 60, price: each(-1, 0, 2))) == :counter(5, 4, -3)
+  price: Price = each(3, 10)
+  expect choose(asked_with(warmth: 60, price: price)) == :swap(5, 4, -price)
+  expect choose(asked_with(warmth: 20, price: each(0, 10))) == :decline
+}
+
+test "a bot asks for no more than the asker has, and refuses one who has nothing" {
+  expect choose(View { ..asked_with(warmth: 60), fish: [1, 19] }) == :counter(5, 4, -1)
+  expect choose(View { ..asked_with(warmth: 60), fish: [0, 20] }) == :decline
+}
+
+test "a bot's answer tells whether its bird can spare the warmth, and no more" {
+  for warmth in 1..=89 {
+    expect choose(asked_with(warmth)) == if warmth > 33 { :counter(5, 4, -3) } else { :decline }
+  }
+}
+
+// The bot's bird 4 is at the windward end, and bird 5 is in the middle. Its other birds are warm.
+fn exposed_with(warmth: Size) -> View {
+  var seen = View { ..asked_with(warmth), seat: 0, offer: none }
+  for id in 0..12 {
+    seen.birds[id].warmth = if id % 2 == 0 { 80 } else { none }
+  }
+
+  seen.birds[4] = SeenBird { ..seen.birds[4], warmth, has_egg: warmth > 0 }
+  seen
+}
+
+test "a bot pays to shelter an egg in danger, but not a safe one or a bird with none" {
+  offer = Offer { asker: 5, asked: 4, price: -2 }
+  expect choose(View { ..exposed_with(warmth: 20), offer }) == :swap(4, 5, 2)
+  expect choose(View { ..exposed_with(warmth: each(0, 60)), offer }) == :counter(4, 5, 0)
+
+  // In the last round, a bird is in danger only from the loss that's coming.
+  expect choose(View { ..exposed_with(warmth: 8), offer, round: 11 }) == :swap(4, 5, 2)
+  expect choose(View { ..exposed_with(warmth: 9), offer, round: 11 }) == :counter(4, 5, 0)
+}
+
+test "a bot offers what fish it can for an egg in danger, and takes a counter that's no worse" {
+  fish: Size = each(0, 2, 10)
+  var seen = View { ..exposed_with(warmth: 20), fish: [fish, 20 - fish] }
+  price = min(fish, 3)
+
+  // With nothing to offer, it does better to put a warm bird of its own upwind.
+  expect if fish == 0 { choose(seen) is :shuffle(8, _) } else { choose(seen) == :swap(4, 5, price) }
+
+  for countered in -10..=fish {
+    seen.offer = Offer { asker: 5, asked: 4, price: -countered, is_counter: true }
+    expect choose(seen) == if countered <= price { :swap(4, 5, countered) } else { :decline }
+  }
+}
+
+// An illegal move by a bot fails the test.
+test "bots keep their rules against a person who names any terms" (
+  seed: u32,
+  player_count: PlayerCount,
+) {
+  var rng = random.new(seed)
+  var played = game.deal(player_count, edit rng)
+  while not played.is_over() {
+    seen = played.view(played.awaited())
+    if seen.seat == 0 {
+      _ = played.play(0, random_terms(seen, edit rng)) catch _ { continue }
+      continue
+    }
+
+    action = choose(seen)
+    if action is :swap(mine, other, price) | :counter(mine, other, price)
+        and seen.birds[other].owner != seen.seat {
+      var after = copy seen
+      after.huddle.swap(mine, other)
+      is_colder = after.coming_loss(mine) > seen.coming_loss(mine)
+      expect if seen.birds[mine].has_egg { price < 0 or not is_colder } else { price <= 0 }
+    }
+
+    _ = played.play(seen.seat, action)
+  }
+}
+
+fn random_terms(seen: View, edit rng: random.Rng) -> Action {
+  price = rng.between(-6, 6)
+  offer = seen.offer else return :swap(rng.below(12), rng.below(12), price)
+  match rng.below(3) {
+    0 => :counter(offer.asked, offer.asker, price)
+    1 => :swap(offer.asked, offer.asker, -offer.price)
+    else => :decline
+  }
 }
 
 test "a bot never asks for a swap in two rounds running" (seed: u32) {

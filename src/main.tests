@@ -845,8 +845,34 @@ test "the losses that an offer shows are those that the board then gives, and lo
 }
 
 // Reads the bird's coming loss from an entry on the board, such as "A1 ??-8".
-fn loss_of(bird: Str, screen: Str) -> Text {
+fn loss_of(bird: Str, screen: Str) -> Int {
   entry = screen.cut_text("Warmth, and").1?.cut_text("{bird} ").1?.words().first()
     else panic("it's listed")
-  entry.cut('-').1 else panic("it has its egg")
+  entry.cut('-').1?.to_int() else panic("it has its egg")
+}
+
+test "a person can buy a bot's shelter at its price, and never gets it for nothing" with scenarios {
+  with_server(() => {
+    var purchases = 0
+    for room in 0..10 {
+      name = "p{room}"
+      opening = send(name, "ann\njoin r{room}\nbot\nstart")
+      for pair in 0..36 {
+        (a, b) = ("A{1 + pair / 6}", "B{1 + pair % 6}")
+        if loss_of(a, opening) <= loss_of(b, opening) { continue }
+        reply = send(name, "swap {a} {b}")
+        if reply == "Those two aren't neighbors.\n" { continue }
+
+        if not reply.contains("\npip-bot refuses.\n") {
+          expect reply.contains("\npip-bot counters: swap {b} and {a}.\nann would pay pip-bot ")
+          expect send(name, agreeing_line(reply)).contains("change places.\nann pays pip-bot ")
+          purchases += 1
+        }
+
+        break
+      }
+    }
+
+    expect purchases > 0
+  })
 }

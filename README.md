@@ -40,14 +40,20 @@ You'll see something like this:
       A1 31-12  A2 no egg A3 62-4   A4 58-5    ann (you)
       B1 ??-8   B2 ??-2   B3 ??-0   B4 ??-2    pip-bot
       C1 ??-9   C2 ??-4   C3 ??-4   C4 ??-6    tux-bot
+      Fish: ann 10, pip-bot 13, tux-bot 7
 
 A1 is about to lose 12 of its 31 warmth. `move A1 7` shuffles it around to the lee, and `moves A1`
 compares the spots. `swap A3 B3` asks for the middle, which you get only if B3's owner types
 `swap B3 A3`. Use `say` to plead or bluff. `help` lists the commands, and `rules` explains the rest.
 
-A bird with no warmth loses its egg. After twelve rounds, each egg is worth 10 points. If nine of
-the twelve survive, you also get a point for each turn that your birds took in the wind, so those
-who stood in front need everyone else's eggs too.
+Shelter has a price, and everyone starts with 10 fish. `swap A3 B3 pay 2` offers two of yours, and
+`get 2` would ask for two of theirs. B3's owner agrees with `swap B3 A3 get 2`, says `no`, or names
+other terms, as in `counter B3 A3 get 4`. You then agree with `swap A3 B3 pay 4` or say `no`, and
+can't counter back. However it ends, that was your turn. Bots bargain too.
+
+A bird with no warmth loses its egg. After twelve rounds, each egg is worth 10 points, and each fish
+is worth one if you have an egg. If nine of the twelve eggs survive, you also get a point for each
+turn that your birds took in the wind, so those who stood in front need everyone else's eggs too.
 
 ## What's proved
 Of the game's rules (game.stet, secrecy.stet, huddle.stet, weather.stet and score.stet):

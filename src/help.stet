@@ -1,5 +1,5 @@
 // What the server tells a player who asks how to play.
-import ./game { average_warmth }
+import ./game { average_warmth, starting_fish }
 import ./huddle { bird_count }
 import ./score { eggs_to_thrive, points_per_egg }
 import ./weather { bare_ice_loss, round_count }
@@ -13,7 +13,10 @@ pub const commands = """
 
     move A1 7     shuffle your bird A1 around the outside, to spot 7
     swap A1 B2    ask B2's owner to swap with your A1, or agree if they asked you
-    no            refuse a swap
+    swap A1 B2 pay 3      the same, and you pay them 3 fish
+    swap A1 B2 get 3      the same, and they pay you 3 fish
+    counter A1 B2 get 5   answer an offer with other terms: pay, get or no price
+    no            refuse a swap or a counter
     pass          stand still
 
     look          show the board
@@ -35,6 +38,15 @@ pub const rules: Text = """
   - Ask a neighbor to swap. Its owner has to agree, and a refusal ends your turn
     too. Two of your own birds swap at once.
 
+  FISH put a price on a swap with another player. Everyone starts with {starting_fish}.
+  - "swap A1 B2 pay 3" offers three of yours, and "get 3" asks for three of
+    theirs. A price is a whole number, from 1 up to what the payer has.
+  - They agree by typing the same deal from their side: "swap B2 A1 get 3"
+    agrees to "swap A1 B2 pay 3". The birds and the fish change over together.
+  - Or they name other terms for the same two birds: "counter B2 A1 get 5", or
+    "counter B2 A1" for no fish. You agree in the same way or say no, and can't
+    counter back. However it ends, it uses up your turn and nobody else's.
+
   AFTER EACH ROUND, every bird loses warmth, whoever owns it:
   - 2 if no bird is straight upwind of it, and 1 for a gap on each side of that.
     This part is doubled in a gale, and tripled in a blizzard.
@@ -45,6 +57,7 @@ pub const rules: Text = """
   AT THE END, each of your eggs is worth {points_per_egg} points. If the colony has {eggs_to_thrive} or more,
   you also get a point for each turn in the wind: each time that a bird of yours
   kept its egg through a round with nobody straight upwind of it.
+  Each of your fish is worth a point if you have an egg, even with no bonus.
 
   ON THE BOARD, [A1] has its egg, (a1) has lost it, and ~ is bare ice. Numbers
   are spots to shuffle to, and arrows are the wind. "A1 60-8" has 60 warmth, and

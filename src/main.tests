@@ -497,6 +497,13 @@ test "the help and the rules can be read at any time, on an ordinary terminal" w
     _ = send("ann", "ann")
     expect send("ann", "help").contains("swap A1 B2")
     expect send("ann", "rules").contains("each of your eggs is worth 10 points")
+    for topic in ["help", "rules"] {
+      text = send("ann", topic)
+      expect text.contains("swap A1 B2 pay 3")
+        and text.contains("counter")
+        and text.contains("fish")
+    }
+
     expect send("ann", "help\nrules").lines().all(line => line.size <= 80)
   })
 }

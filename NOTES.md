@@ -49,7 +49,8 @@ SPEC.md left these eight open, and the owner has settled each as it was built.
 - A bot that would accept a deal also accepts the same swap at a better price.
 - A bot offers fish to shelter an egg that's in danger, and never pays for a bird with no egg.
 - A bot prices a swap at a fish for each 2 warmth, rounded up, or all that the payer has if that's
-  less. It offers that, and counters with it, but agrees without a price where it loses nothing.
+  less. That's what it asks for shelter, and what it offers, or pays at most, for an egg in danger.
+  It asks nothing for a swap that leaves its bird no colder, or if that bird has no egg.
 - A bot's egg is in danger if this round's loss, and 5 in each round after, would use up its warmth.
   It can spare the warmth if its egg wouldn't be in danger in the other place. Otherwise it refuses
   any price.

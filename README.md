@@ -62,18 +62,28 @@ Of the game's rules (game.stet, secrecy.stet, huddle.stet, weather.stet and scor
   between two birds.
 - Only the player who is awaited can act, so only the owner who was asked can answer a swap.
 - A bird changes its place in the huddle only by its owner's choice. A swap is between neighbors,
-  and with two owners it happens only when both have named the same two birds.
+  and with two owners it happens only when both have named the same two birds, price and payer.
+- Everyone is dealt 10 fish. The total never changes, and nobody has fewer than none. Fish change
+  hands only together with such a swap, and then exactly its price, between its two owners.
+- A swap can be offered at just the prices that its payer has. It can be countered once, with another
+  such price for the same birds. The whole exchange is three actions at most, and uses up one turn.
 - Warmth is lost only as a round ends. Each bird loses exactly what `rules` says for its place and
   that wind, or all that it has left. A neighbor never makes a bird colder.
 - As each round ends, and at no other time, the huddle creeps one cell downwind, and each bird that
   kept its egg with nobody straight upwind earns one turn in the wind.
 - A player's view of the game has their own birds' warmth, and is the same however warm the others
-  are, as long as the same birds have eggs. So is the outcome or refusal of anyone's action, if the
-  same birds have eggs after it.
-- Each egg is worth 10 points. With nine eggs in the colony, each turn in the wind adds one, and
-  otherwise there's no bonus. Those with the most points win, unless they have none.
+  are, as long as the same birds have eggs. So is the outcome or refusal of anyone's action, such as
+  an offer or a counter, if the same birds have eggs after it.
+- Each egg is worth 10 points, and each fish is worth one to a player who has an egg. With nine eggs
+  in the colony, each turn in the wind adds one, and otherwise there's no bonus. Those with the most
+  points win, unless they have none.
 - A refused action changes nothing. The player who is awaited can always pass or refuse, and that
   moves the game on.
+
+Of the bots (bot.stet):
+- A bot never offers, names or accepts a deal that raises the coming loss of its own bird with an
+  egg, unless it's paid. It never pays for a bird with no egg.
+- If it would accept an offer or a counter, it would accept either at a better price.
 
 Of the server around them (room.stet, code.stet, lobby.stet, talk.stet and main.stet):
 - Whatever a room draws from a player's view is addressed to that player alone. A bot never sees a
@@ -98,16 +108,21 @@ Of the server around them (room.stet, code.stet, lobby.stet, talk.stet and main.
   They rest on `Game.view` and `Code.expose` being the only ways to read those secrets, so a new
   one would need claims of its own.
 - Players can still reason about warmth. Every flock starts with the same total, and losses and
-  lost eggs are public. A bot's choices hint at its own warmth, as a person's do.
+  lost eggs are public. A bot's choices hint at its own warmth, as a person's do, and so does
+  whether it will buy or sell shelter.
 
 ## What's only tested
 - That every legal shuffle is allowed, and ends on the outside. This is compared with a plain model.
 - The deal, the course of the storm, and that each direction has the right name.
-- Reading a typed line, the names of birds and spots, and the words and numbers on each screen.
+- Reading a typed line, including its price and who pays it, the names of birds and spots, and the
+  words and numbers on each screen.
+- That offers, counters and payments fit 80 columns, and that nobody is dropped while others haggle.
+- That bots do name prices and offer fish, that their moves are legal, and how often they trade and
+  earn the bonus.
 - That each row of talk names its speaker, and that reconnecting doesn't let anyone flood a room.
 - That a legal command is carried out and not refused.
 - That messages do arrive, and that an outbox or a refusal is written to its own connection.
 - That each room's clock is checked every second, and what becomes of a deserted game.
-- The lobby's record of who is in which room, the limits on clients, the bots' play, and players who
-  act at the same time.
+- The lobby's record of who is in which room, the limits on clients, the rest of the bots' play, and
+  players who act at the same time.
 - A full server: test/run.stet has 1,000 players each play a game at once.

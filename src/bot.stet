@@ -13,18 +13,28 @@ data Plan { action: Action, worry: Int }
 
 // Call this only when the bot's seat is awaited.
 pub fn choose(seen: View) -> Action {
+  require seen.birds.size == bird_count and seen.forecast.size > 0
+  claim is_prudent(seen, result)
+  claim if seen.offer is some(offer) { result == answer(seen, offer) }
+
   if seen.offer is some(offer) { return answer(seen, offer) }
 
   worry_now = worry(seen, seen.huddle)
   var plans: List<Plan> = [Plan { action: :pass, worry: worry_now }]
   for bird in seen.flock(seen.seat) {
+    invariant every plan in plans { is_prudent(seen, plan.action) }
+
     for to in seen.huddle.destinations(bird) {
+      invariant every plan in plans { is_prudent(seen, plan.action) }
+
       var after = seen.huddle
       _ = after.shuffle(bird, to) catch _ { panic("a bird can reach its destinations") }
       plans.push(Plan { action: :shuffle(bird, to), worry: worry(seen, after) })
     }
 
     for other in 0..bird_count {
+      invariant every plan in plans { is_prudent(seen, plan.action) }
+
       if not seen.huddle.cells[bird].touches(seen.huddle.cells[other]) { continue }
       is_sure = seen.birds[other].owner == seen.seat
       if not is_sure and not would_ask(seen, bird) { continue }
@@ -41,6 +51,18 @@ pub fn choose(seen: View) -> Action {
   plans.min_by(plan => plan.worry)?.action else panic("passing is always a plan")
 }
 
+// In a deal with another player, a bot's egg is made colder only if it's paid, and it never pays
+// for a bird with no egg.
+spec fn is_prudent(seen: View, action: Action) -> Bool {
+  (:swap(mine, other, price) | :counter(mine, other, price)) = action else return true
+  if seen.birds.size != bird_count or seen.forecast.size == 0 { return false }
+  if seen.birds[other].owner == seen.seat and seen.offer is none { return true }
+  if not seen.birds[mine].has_egg { return price <= 0 }
+  here = weather.loss_by_the_rules(seen.huddle, seen.huddle.cells[mine], seen.forecast[0])
+  there = weather.loss_by_the_rules(seen.huddle, seen.huddle.cells[other], seen.forecast[0])
+  there <= here or price < 0
+}
+
 // A bot doesn't remember being refused. So as not to pester, it asks only in every other round, and
 // only for a bird that's short of warmth.
 fn would_ask(seen: View, bird: BirdId) -> Bool {
@@ -52,6 +74,17 @@ fn answer(seen: View, offer: Offer) -> Action {
   limit = price_limit(seen, offer.asked, offer.asker) else return :decline
   if -offer.price <= limit { return :swap(offer.asked, offer.asker, -offer.price) }
   if offer.is_counter { :decline } else { :counter(offer.asked, offer.asker, limit) }
+}
+
+// If a bot would accept an offer or a counter, it would accept either at a better price too.
+pub proof fn better_prices_are_accepted(seen: View, offer: Offer, better: Offer) {
+  require better.asker == offer.asker and better.asked == offer.asked
+  require better.price >= offer.price
+
+  claim if answer(View { ..seen, offer }, offer) is :swap(_, _, _) {
+    answer(View { ..seen, offer: better }, better)
+      == :swap(better.asked, better.asker, -better.price)
+  }
 }
 
 // The most that the bot would pay for this swap, which is negative if it has to be paid. Returns

@@ -520,6 +520,9 @@ fn Game.take_turn(edit self, seat: Seat, action: Action) -> Deed fails Refusal {
 
 // Fish stay where they are until the answer, so a price that can be paid now can be paid then.
 fn Game.ask(edit self, offer: Offer) -> Deed fails Refusal {
+  proved require are_neighbors(@huddle.cells[offer.asker], @huddle.cells[offer.asked])
+  proved require @birds[offer.asker].owner != @birds[offer.asked].owner
+
   payer = if offer.price > 0 { offer.asker } else { offer.asked }
   if offer.price.abs() > @fish[@birds[payer].owner] { fail Refusal.too_few_fish }
   @offer = offer

@@ -25,16 +25,12 @@ pub fn choose(seen: View) -> Action {
     invariant every plan in plans { is_prudent(seen, plan.action) }
 
     for to in seen.huddle.destinations(bird) {
-      invariant every plan in plans { is_prudent(seen, plan.action) }
-
       var after = seen.huddle
       _ = after.shuffle(bird, to) catch _ { panic("a bird can reach its destinations") }
       plans.push(Plan { action: :shuffle(bird, to), worry: worry(seen, after) })
     }
 
     for other in 0..bird_count {
-      invariant every plan in plans { is_prudent(seen, plan.action) }
-
       if not seen.huddle.cells[bird].touches(seen.huddle.cells[other]) { continue }
       is_sure = seen.birds[other].owner == seen.seat
       if not is_sure and not would_ask(seen, bird) { continue }

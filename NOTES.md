@@ -1,7 +1,12 @@
 # Notes
 
 ## Open questions about the spec
-None.
+The eight that SPEC.md left open are settled, below. The ticket for fish left these two.
+- **What does a bot ask of someone who has some fish, but not its usual price?** All that they have.
+  So the poor buy shelter more cheaply. The alternative is to refuse them.
+- **Does "80 columns" reach the older lines?** It was taken to mean what's said of deals and fish. A
+  few older lines can still be wider, such as a flock's row with two players and a long name, a
+  round's heading with two blizzards, and the line that gives a rejoin code.
 
 ## Rules that must always hold
 1. Nobody but me is told how much warmth my birds have.

@@ -1,12 +1,9 @@
 # Notes
 
 ## Open questions about the spec
-The eight that SPEC.md left open are settled, below. The ticket for fish left these two.
-- **What does a bot ask of someone who has some fish, but not its usual price?** All that they have.
-  So the poor buy shelter more cheaply. The alternative is to refuse them.
-- **Does "80 columns" reach the older lines?** It was taken to mean what's said of deals and fish. A
-  few older lines can still be wider, such as a flock's row with two players and a long name, a
-  round's heading with two blizzards, and the line that gives a rejoin code.
+- **Should `try` warn about other players' eggs?** Its ticket asks for a warning on any bird's row,
+  but that would tell me how much warmth another player's bird has, which rule 1 forbids. So it
+  warns me only about my own birds. Warning about the rest would mean giving up that rule.
 
 ## Rules that must always hold
 1. Nobody but me is told how much warmth my birds have.
@@ -19,12 +16,15 @@ The eight that SPEC.md left open are settled, below. The ticket for fish left th
 8. Fish are never made or lost during a game, and nobody has fewer than none.
 9. My fish change hands only together with a swap whose birds, price and payer both owners named.
 10. Haggling tells nobody my warmth, and can't hold up the game.
+11. The losses that `try` shows are the ones that the board shows once that shuffle is made. If the
+    shuffle ends the round, they're the ones that the wind then takes.
+12. Trying changes nothing in the game, and uses up no turn.
 
 ## Other rules that a player would notice
 The game's own rules, with their numbers, are what the `rules` command prints (src/help.stet).
 
 ### Settled questions
-SPEC.md left these eight open, and the owner has settled each as it was built.
+SPEC.md and the ticket for fish left these open, and the owner has settled each as it was built.
 - **A bird that runs out of warmth** loses its egg and stays, and its owner still moves it.
 - **A refused swap costs the turn.** A player may also pass.
 - **The creep** takes the whole huddle one cell downwind after each round. Some of the ice is bare
@@ -38,6 +38,8 @@ SPEC.md left these eight open, and the owner has settled each as it was built.
   and no encryption. README.md tells whoever runs it what that allows.
 - **A cut-off player's 15 seconds begin with the turn.** So one who has thought for longer and is
   then cut off loses that turn at once.
+- **A bot asks a poor player for all that they have,** if that's some fish but not its usual price.
+- **The limit of 80 columns** covers deals, fish and `try`. Older lines may be wider.
 
 ### Fish
 - Each player starts every game with 10 fish, which everyone can see. Each is worth a point to a
@@ -62,6 +64,17 @@ SPEC.md left these eight open, and the owner has settled each as it was built.
 - A bot asks for swaps only in every other round, and not if a move of its own looks better.
 - When three bots play a person who only passes and refuses, fish change hands in at least half of
   the games, and the colony earns its bonus in at least a fifth.
+
+### Trying a shuffle
+- `try A1 7` works for any bird, at any time in a game, and only whoever typed it is answered. It
+  supposes that nobody else moves, so it takes no account of a swap that's on offer.
+- It has a row for each bird with an egg whose coming loss would change, in the order of their
+  names, or else says `No loss changes.` The losses are whole, however little warmth is left.
+- The row of one of my own birds says if the shuffle costs or saves its egg this round. The row of
+  another player's bird never does, whoever's bird is shuffled.
+- If there's no such bird or spot, or the bird can't get there, I'm given the reason that `move`
+  would give its owner on their turn.
+- `moves` ends any list of spots with a line that points to `try`, for that bird.
 
 ### The rest
 - There are always twelve birds, shared equally. Every flock has the same total warmth, and each

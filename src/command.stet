@@ -24,6 +24,7 @@ pub type RoomCommand =
   | look
   | score
   | moves(bird: Text)
+  | trial(bird: Text, spot: Int)
   | play(Move)
 
 // An action as a player words it, with the board's names for birds and spots. `price` is none
@@ -57,6 +58,7 @@ pub fn parse(line: Str) -> Command? {
     ["look"] => :in_room(:look)
     ["score"] => :in_room(:score)
     ["moves", bird] => :in_room(:moves(bird))
+    ["try", bird, spot] => :in_room(:trial(bird, try spot.to_int()))
     ["move", bird, spot] => :in_room(:play(:shuffle(bird, try spot.to_int())))
     ["swap", mine, other, ..] => :in_room(:play(:swap(mine, other, parse_price(words[3..]))))
     ["counter", mine, other, ..] => :in_room(:play(:counter(mine, other, parse_price(words[3..]))))

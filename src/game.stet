@@ -3,7 +3,7 @@ part secrecy
 
 import random
 import ./hex { Cell, are_neighbors }
-import ./huddle { BirdId, Huddle, bird_count }
+import ./huddle { BirdId, Blocked, Huddle, bird_count }
 import ./view { SeenBird, View }
 import ./weather { Wind, heat_loss, round_count }
 
@@ -79,6 +79,11 @@ pub type Refusal =
   | other_birds
   | same_terms
   | already_countered
+
+pub table refusal_for(blocked: Blocked) -> Refusal {
+  :would_split    => :would_split
+  :no_way_through => :no_way_through
+}
 
 // What an action did. Everyone may be told this.
 pub type Deed =
@@ -492,13 +497,7 @@ fn Game.take_turn(edit self, seat: Seat, action: Action) -> Deed fails Refusal {
   match action {
     :shuffle(bird, to) => {
       if @birds[bird].owner != seat { fail Refusal.not_your_bird }
-      route = @huddle.shuffle(bird, to) catch blocked {
-        fail match blocked {
-          :would_split => Refusal.would_split
-          :no_way_through => Refusal.no_way_through
-        }
-      }
-
+      route = @huddle.shuffle(bird, to) catch blocked { fail refusal_for(blocked) }
       :shuffled(bird, route.size - 1)
     }
     :swap(mine, other, price) => {

@@ -13,6 +13,17 @@ fn three_rows(warmth: Size = 50) -> Game {
   }
 }
 
+// Two players in a steady west breeze, with six birds each, for other modules' tests.
+pub fn game_for_two(huddle: Huddle, warmths: [Size]) -> Game {
+  Game {
+    player_count: 2,
+    huddle,
+    birds: List.filled_by(bird_count, id => Bird { owner: id / 6, warmth: warmths[id] }),
+    fish: [10, 10],
+    winds: List.filled(round_count, Wind { from: :west, strength: :breeze }),
+  }
+}
+
 fn Game.wait_out_turn(edit self) -> Outcome { @play(@awaited(), @default_action()) }
 
 test "everyone is dealt as many birds, and as much warmth" (player_count: PlayerCount, seed: u32) {

@@ -883,3 +883,54 @@ test "a person can buy a bot's shelter at its price, and never gets it for nothi
     expect purchases > 0
   })
 }
+
+// Returns a bird of that flock which can shuffle and a spot that it can reach, as in "A4 7".
+fn open_shuffle(connection: Str, letter: Str) -> Text {
+  for number in 1..=6 {
+    listing = send(connection, "moves {letter}{number}")
+    spot = listing.cut_text("at spot ").1?.words().first() else continue
+    return "{letter}{number} {spot}"
+  }
+
+  panic("some bird can move")
+}
+
+test "a try needs a game, as moves does" with scenarios {
+  with_server(() => {
+    _ = send("ann", "ann")
+    expect send("ann", "try A1 7") == "You aren't in a room. Type: join ROOM\n"
+    _ = send("ann", "join floe")
+    expect send("ann", each("try A1 7", "moves A1")) == "The game hasn't begun. Type: start\n"
+    expect send("ann", each("try", "try A1", "try A1 x", "try A1 7 8"))
+      .starts_with("That isn't a command.")
+  })
+}
+
+test "a try is answered only to its sender, and neither uses up the turn nor buys time"
+    with scenarios {
+  with_server(() => {
+    _ = start_pair()
+    shuffle = open_shuffle("ann", "A")
+    wait(115s)
+    tried = send("ann", "try {shuffle}")
+    expect tried.starts_with("If {shuffle[..2]} shuffles to spot {shuffle[3..]}:\n")
+    expect receive("bob") == ""
+    expect send("bob", "try {shuffle}") == tried and receive("ann") == ""
+    wait(6s)
+    expect receive("bob").starts_with("* ann is out of time.\nann stands still.\n")
+  })
+}
+
+test "tries that cross with a move see the huddle before it or after it" with scenarios {
+  with_server(() => {
+    _ = start_pair()
+    (anns, bobs) = (open_shuffle("ann", "A"), open_shuffle("bob", "B"))
+    before = send("bob", "try {bobs}")
+    lines = ["try {anns}\nmove {anns}", "try {bobs}"]
+    replies = simulate(only: [], () => tasks.map_index(2, seat => send(trio[seat], lines[seat])))
+    (to_ann, to_bob) = (replies[0] + receive("ann"), replies[1] + receive("bob"))
+    expect to_ann.count(" shuffles to spot ") == 1 and to_ann.count("ann shuffles ") == 1
+    expect to_bob.starts_with(before + "ann shuffles ")
+      or (to_bob.starts_with("ann shuffles ") and to_bob.ends_with(send("bob", "try {bobs}")))
+  })
+}

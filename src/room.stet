@@ -6,9 +6,11 @@ import ./bot
 import ./code { Code }
 import ./command { Move, Name, RoomCommand }
 import ./game { Action, Deed, Game, Gust, PlayerCount, Price, Refusal, Seat, max_players }
+import ./hex { Cell }
 import ./huddle { BirdId }
 import ./lobby { ClientId }
 import ./story
+import ./trial
 import ./view { View }
 
 const away_turn_time = 15s
@@ -32,6 +34,7 @@ type Screen =
   | prompt
   | standings
   | moves(bird: Text)
+  | trial(bird: Text, spot: Int)
   | deed(actor: Seat, done: Deed)
   | gust(read Gust)
   | ending
@@ -193,10 +196,20 @@ fn draw(seen: View, names: [Text], screen: Screen) -> Text {
     :standings => story.standings(seen, names)
     :moves(name) =>
       board.moves(seen, bird_named(seen, name) catch refused { return refused.reason })
+    :trial(name, spot) => draw_trial(seen, name, spot) catch refused { refused.reason }
     :deed(actor, done) => story.deed(seen, names, actor, done)
     :gust(blown) => story.gust(seen, names, blown)
     :ending => story.ending(seen, names)
   }
+}
+
+fn draw_trial(seen: View, name: Str, spot: Int) -> Text fails Refused {
+  (bird, to) = shuffle_named(seen, name, spot)
+  changes = trial.changes(seen, bird, to) catch blocked {
+    fail Refused { reason: story.refusal(game.refusal_for(blocked)) }
+  }
+
+  story.trial(seen, bird, spot, changes)
 }
 
 pub fn Room.join(edit self, client: ClientId, name: Name) fails Refused {
@@ -314,7 +327,7 @@ pub fn Room.run(edit self, client: ClientId, order: RoomCommand) fails Refused {
   claim if fails { identical(self, old self) }
 
   seat = @seat_of(client)
-  if @game is none and order is :look | :score | :moves(_) | :play(_) {
+  if @game is none and order is :look | :score | :moves(_) | :trial(_, _) | :play(_) {
     fail Refused { reason: "The game hasn't begun. Type: start" }
   }
 
@@ -334,6 +347,7 @@ pub fn Room.run(edit self, client: ClientId, order: RoomCommand) fails Refused {
     }
     :score => @show(seat, :standings)
     :moves(bird) => @show(seat, :moves(bird))
+    :trial(bird, spot) => @show(seat, :trial(bird, spot))
     :play(move) => @move_on(has_new_round: @play_own(client, move))
   }
 }
@@ -342,6 +356,11 @@ fn Room.playing(self) -> read Game { @game else panic("a game is being played") 
 
 fn bird_named(seen: View, name: Str) -> BirdId fails Refused {
   board.find_bird(seen, name) else fail Refused { reason: "There's no such bird. Type: look" }
+}
+
+fn shuffle_named(seen: View, name: Str, spot: Int) -> (BirdId, Cell) fails Refused {
+  to = board.find_spot(seen, spot) else fail Refused { reason: "There's no such spot. Type: look" }
+  (bird_named(seen, name), to)
 }
 
 fn valid_price(price: Price?) -> Price fails Refused {
@@ -357,10 +376,9 @@ fn Room.action_for(self, client: ClientId, move: Move) -> Action fails Refused {
 
   seen = @playing().view(@seat_of(client))
   match move {
-    :shuffle(bird, spot) => {
-      to = board.find_spot(seen, spot)
-        else fail Refused { reason: "There's no such spot. Type: look" }
-      :shuffle(bird_named(seen, bird), to)
+    :shuffle(name, spot) => {
+      (bird, to) = shuffle_named(seen, name, spot)
+      :shuffle(bird, to)
     }
     :swap(mine, other, price) =>
       :swap(bird_named(seen, mine), bird_named(seen, other), valid_price(price))

@@ -3,6 +3,7 @@ import ./board { bird_name, screen_width }
 import ./game { Deed, Gust, Offer, Price, Refusal, Seat }
 import ./huddle { BirdId, bird_count }
 import ./score
+import ./trial { Change }
 import ./view { View }
 
 // Nothing else that the server sends begins with <, so talk can't pass for a move or a notice. It's
@@ -102,6 +103,16 @@ fn stakes(seen: View, bird: BirdId, other: BirdId) -> Text {
 // What a player types after the birds to name this price.
 fn price_words(price: Price) -> Text {
   if price > 0 { " pay {price}" } else if price < 0 { " get {-price}" } else { "" }
+}
+
+// Answers `try`. Birds are dealt in the order of their names, so that's the order of `changes`.
+pub fn trial(seen: View, bird: BirdId, spot: Int, changes: [Change]) -> Text {
+  heading = "If {bird_name(seen, bird)} shuffles to spot {spot}:"
+  if changes.is_empty() { return "{heading}\n  No loss changes." }
+  rows = changes.map(
+    change => "\n  {bird_name(seen, change.bird)} loses {change.loss}, not {change.loss_now}"
+  )
+  heading + rows.join("")
 }
 
 pub const price_rule = "A price is pay or get, then a whole number from 1 up to what the payer has."

@@ -1,0 +1,131 @@
+// These tests put a room in a known position, which a whole server's random deal doesn't allow.
+import ./command
+import ./drawings { drawn }
+import ./game { game_for_two }
+
+const ann = ClientId(1)
+const bob = ClientId(2)
+
+// Ann's birds are a to f, and bob's are g to l. The margin puts B1 on bare ice.
+const opening = """
+          d b k
+         l g h i
+          e a c
+           f j
+  """
+
+// It's ann's turn in round 1, with a breeze from the west. A bird has 41 warmth unless it's listed.
+fn room_with(warmths: [(Str, Int)] = []) -> Room {
+  var all = List.filled(12, Size(41))
+  for (name, warmth) in warmths { all[6 * (name[0] - 'A') + (name[1] - '1')] = Size(warmth) }
+
+  var room = Room("floe")
+  room.players = [
+    Player { name: "ann", presence: :here(ann) },
+    Player { name: "bob", presence: :here(bob) },
+  ]
+  room.game = game_for_two(drawn(opening), all)
+  room
+}
+
+// Returns the notices that a line gives rise to, with any refusal as one for its sender.
+fn Room.type_line(edit self, client: ClientId, line: Str) -> List<Notice> {
+  some(:in_room(order)) = command.parse(line) else panic("it's a command for a room")
+  @run(client, order) catch refused { return [Notice { to: client, text: refused.reason }] }
+  @take_notices()
+}
+
+// Returns the answer to a line, which must be all that anyone is sent, and change nothing.
+fn Room.ask(self, client: ClientId, line: Str) -> Text {
+  var after = self
+  [notice] = after.type_line(client, line) else panic("there's just one answer")
+  expect notice.to == client
+  expect after.game == @game and after.waiting_since == @waiting_since
+  notice.text
+}
+
+const a4_to_7 = """
+  If A4 shuffles to spot 7:
+    A2 loses 6, not 3
+    A3 loses 1, not 2
+    A4 loses 5, not 6
+    B1 loses 4, not 2
+    B3 loses 2, not 3
+    B6 loses 8, not 7
+  """
+
+test "either player can try a shuffle, and the board shows those losses once it's made" {
+  var room = room_with()
+  expect room.ask(ann, "try A4 7") == a4_to_7
+  expect room.ask(bob, "try a4 7") == a4_to_7
+
+  expect room.type_line(ann, "look")[0].text.ends_with("""
+                   1     2     3     4
+         -->   15   [A4]  [A2]  [B5]    5~
+      -->   14   [B6]  [B1]~ [B2]  [B3]    6
+         -->   13   [A5]  [A1]  [A3]    7
+            -->   12   [A6]  [B4]    8~
+                     11~   10     9
+
+      Warmth, and the loss that's coming:
+      A1 41-0   A2 41-3   A3 41-2   A4 41-6   A5 41-5   A6 41-6    ann (you)
+      B1 ??-2   B2 ??-0   B3 ??-3   B4 ??-4   B5 ??-4   B6 ??-7    bob
+      Fish: ann 10, bob 10
+    """)
+  _ = room.type_line(ann, "move A4 7")
+  expect room.type_line(ann, "look")[0].text.ends_with("""
+      A1 41-0   A2 41-6   A3 41-1   A4 41-5   A5 41-5   A6 41-6    ann (you)
+      B1 ??-4   B2 ??-0   B3 ??-2   B4 ??-4   B5 ??-4   B6 ??-8    bob
+      Fish: ann 10, bob 10
+    """)
+}
+
+test "a try leaves out the birds that have no egg" {
+  expect room_with([("A2", 0), ("B1", 0)]).ask(ann, "try A4 7")
+    == a4_to_7.replace("\n  A2 loses 6, not 3", "").replace("\n  B1 loses 4, not 2", "")
+  expect room_with([("A2", 0), ("A3", 0), ("A4", 0), ("B1", 0), ("B3", 0), ("B6", 0)])
+      .ask(ann, "try A4 7")
+    == "If A4 shuffles to spot 7:\n  No loss changes."
+}
+
+test "a try gives whole losses, however little warmth is left" {
+  (a2, a4) = each((7, 5), (3, 7))
+  expect room_with([("A2", a2), ("A4", a4)]).ask(ann, "try A4 7") == a4_to_7
+}
+
+test "an offer stands while its answerer tries a shuffle" {
+  var room = room_with()
+  _ = room.type_line(ann, "swap A5 B6 pay 2")
+  expect room.ask(bob, "try B3 13") == """
+    If B3 shuffles to spot 13:
+      A3 loses 3, not 2
+      A5 loses 2, not 5
+      B2 loses 1, not 0
+      B3 loses 8, not 3
+      B5 loses 5, not 4
+      B6 loses 5, not 7
+    """
+  _ = room.type_line(bob, "try B3 13")
+  expect room.type_line(bob, "swap B6 A5 get 2")[0].text
+    == "bob agrees, and A5 and B6 change places.\nann pays bob 2 fish."
+}
+
+test "a shuffle that can't be made is refused as its owner's move would be" {
+  (words, reason) = each(
+    ("A1 7", "That bird has no way there. For the spots that it can reach: moves BIRD"),
+    ("A4 16", "There's no such spot. Type: look"),
+    ("A4 0", "There's no such spot. Type: look"),
+    ("A4 {Int.min_value()}", "There's no such spot. Type: look"),
+    ("C1 7", "There's no such bird. Type: look"),
+    ("C1 16", "There's no such spot. Type: look"),
+  )
+  room = room_with()
+  expect room.ask(ann, "move {words}") == reason
+  expect room.ask(each(ann, bob), "try {words}") == reason
+}
+
+test "a try says when the huddle would split" {
+  var room = room_with()
+  room.game = game_for_two(drawn("a b c d e f g h i j k l"), List.filled(12, Size(41)))
+  expect room.ask(each(ann, bob), "try A2 1") == "That bird can't leave, or the huddle would split."
+}

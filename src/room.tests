@@ -93,6 +93,26 @@ test "a try gives whole losses, however little warmth is left" {
   expect room_with([("A2", a2), ("A4", a4)]).ask(ann, "try A4 7") == a4_to_7
 }
 
+test "a try warns a player of the eggs of theirs that it costs or saves" {
+  expect room_with([("A2", each(4, 6)), ("A4", 6)]).ask(ann, "try A4 7")
+    == a4_to_7
+      .replace("A2 loses 6, not 3", "A2 loses 6, not 3, which costs its egg")
+      .replace("A4 loses 5, not 6", "A4 loses 5, not 6, which saves its egg")
+}
+
+test "a player is warned of their own eggs when they try another player's shuffle" {
+  expect room_with([("A2", 6), ("B1", 3), ("B3", 3)]).ask(bob, "try A4 7")
+    == a4_to_7
+      .replace("B1 loses 4, not 2", "B1 loses 4, not 2, which costs its egg")
+      .replace("B3 loses 2, not 3", "B3 loses 2, not 3, which saves its egg")
+}
+
+test "a try tells nobody how much warmth another player's birds have" {
+  warmth = each(1..10)
+  expect room_with([("A2", warmth), ("A4", warmth)]).ask(bob, "try A4 7") == a4_to_7
+  expect room_with([("B1", warmth), ("B3", warmth)]).ask(ann, "try A4 7") == a4_to_7
+}
+
 test "an offer stands while its answerer tries a shuffle" {
   var room = room_with()
   _ = room.type_line(ann, "swap A5 B6 pay 2")
@@ -128,4 +148,60 @@ test "a try says when the huddle would split" {
   var room = room_with()
   room.game = game_for_two(drawn("a b c d e f g h i j k l"), List.filled(12, Size(41)))
   expect room.ask(each(ann, bob), "try A2 1") == "That bird can't leave, or the huddle would split."
+}
+
+// Has everyone else stand still until the wind blows.
+fn gust_after(take current: Game, action: Action) -> Gust fails Refusal {
+  var gust = current.play(current.awaited(), action).gust
+  while gust is none { gust = current.play(current.awaited(), :pass).gust }
+
+  gust else panic("the round has ended")
+}
+
+// Works out the answer to a try by playing the round out, with the shuffle and without it.
+fn played_out(current: Game, watcher: Seat, mover: BirdId, spot: Int) -> Text {
+  seen = current.view(watcher)
+  moved = gust_after(current, :shuffle(mover, seen.huddle.rim()[spot - 1])) catch reason {
+    return story.refusal(reason)
+  }
+
+  stood = gust_after(current, :pass)
+  var rows = List<Text>()
+  for bird in 0..12 {
+    if not seen.birds[bird].has_egg or moved.losses[bird] == stood.losses[bird] { continue }
+    (is_lost, was_lost) = (moved.lost_eggs.has(bird), stood.lost_eggs.has(bird))
+    var row = "  {board.bird_name(seen, bird)} loses {moved.losses[bird]}, not {stood.losses[bird]}"
+    if seen.birds[bird].owner == watcher and is_lost != was_lost {
+      row.add(", which {if is_lost { "costs" } else { "saves" }} its egg")
+    }
+
+    rows.push(row)
+  }
+
+  if rows.is_empty() { rows.push("  No loss changes.") }
+  "If {board.bird_name(seen, mover)} shuffles to spot {spot}:\n{rows.sorted().join("\n")}"
+}
+
+test "all through a game, a try foretells what the wind then does" (
+  player_count: PlayerCount,
+  seed: u32,
+) {
+  var rng = random.new(seed), room = Room("floe")
+  for seat in 0..player_count { room.join(ClientId(seat), "p{seat}") }
+
+  _ = room.type_line(ClientId(0), "start")
+  while room.game is some(current) {
+    (seat, watcher) = (current.awaited(), Seat(rng.below(player_count)))
+    seen = current.view(seat)
+    mover = rng.choice(seen.flock(seat)) else panic("a player has birds")
+    spot = rng.between(1, seen.huddle.rim().size)
+    words = "{board.bird_name(seen, mover)} {spot}"
+    answer = room.ask(ClientId(watcher), "try {words}")
+    expect answer == played_out(current, watcher, mover, spot)
+    expect answer.lines().all(line => line.size <= 80)
+    _ = room.type_line(
+      ClientId(seat),
+      if answer.starts_with("If") { "move {words}" } else { "pass" },
+    )
+  }
 }

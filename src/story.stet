@@ -109,10 +109,16 @@ fn price_words(price: Price) -> Text {
 pub fn trial(seen: View, bird: BirdId, spot: Int, changes: [Change]) -> Text {
   heading = "If {bird_name(seen, bird)} shuffles to spot {spot}:"
   if changes.is_empty() { return "{heading}\n  No loss changes." }
-  rows = changes.map(
-    change => "\n  {bird_name(seen, change.bird)} loses {change.loss}, not {change.loss_now}"
-  )
-  heading + rows.join("")
+  "{heading}\n{changes.map(change => change_row(seen, change)).join("\n")}"
+}
+
+fn change_row(seen: View, change: Change) -> Text {
+  row = "  {bird_name(seen, change.bird)} loses {change.loss}, not {change.loss_now}"
+  match change.warning {
+    none => row
+    some(:costs_egg) => "{row}, which costs its egg"
+    some(:saves_egg) => "{row}, which saves its egg"
+  }
 }
 
 pub const price_rule = "A price is pay or get, then a whole number from 1 up to what the payer has."

@@ -46,6 +46,19 @@ A1 is about to lose 12 of its 31 warmth. `move A1 7` shuffles it around to the l
 compares the spots. `swap A3 B3` asks for the middle, which you get only if B3's owner types
 `swap B3 A3`. Use `say` to plead or bluff. `help` lists the commands, and `rules` explains the rest.
 
+`try A1 7` shows whom that shuffle would leave in the wind, before you make it:
+
+    If A1 shuffles to spot 7:
+      A1 loses 6, not 12
+      B1 loses 11, not 8
+      B4 loses 1, not 2
+      C4 loses 5, not 6
+
+It lists each bird with an egg whose loss this round would change, if nobody else moved. A row ends
+with `which costs its egg` or `which saves its egg` if the shuffle decides whether one of your own
+eggs lasts the round. Other players' birds get no such warning, since their warmth is secret. You
+can try any bird at any time in a game. It uses up no turn, and only you see the answer.
+
 Shelter has a price, and everyone starts with 10 fish. `swap A3 B3 pay 2` offers two of yours, and
 `get 2` would ask for two of theirs. B3's owner agrees with `swap B3 A3 get 2`, says `no`, or names
 other terms, as in `counter B3 A3 get 4`. You then agree with `swap A3 B3 pay 4` or say `no`, and

@@ -150,5 +150,5 @@ pub fn moves(seen: View, bird: BirdId) -> Text {
     text.add("\n{loss} at spot {equals.map(spot => "{spot.1}").join(" or ")}")
   }
 
-  text
+  text + "\nTo see who else it affects: try {name} SPOT"
 }

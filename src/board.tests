@@ -62,5 +62,6 @@ test "a bird's moves are listed from the warmest spot down" {
       11 at spot 5 or 9
       12 at spot 10 or 14
       13 at spot 2 or 13 or 15
+    To see who else it affects: try A1 SPOT
     """
 }

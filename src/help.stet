@@ -21,6 +21,8 @@ pub const commands = """
 
     look          show the board
     moves A1      list the spots that A1 can reach, and how cold they are
+    try A1 7      show whose loss would change if A1 shuffled to spot 7, and
+                  which of your own eggs that would cost or save this round
     score         show the points so far
     rules         explain the game
     leave, quit   give up your seat; quit also disconnects

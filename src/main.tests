@@ -496,6 +496,7 @@ test "the help and the rules can be read at any time, on an ordinary terminal" w
   with_server(() => {
     _ = send("ann", "ann")
     expect send("ann", "help").contains("swap A1 B2")
+    expect send("ann", "help").contains("try A1 7")
     expect send("ann", "rules").contains("each of your eggs is worth 10 points")
     for topic in ["help", "rules"] {
       text = send("ann", topic)

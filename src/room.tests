@@ -150,6 +150,12 @@ test "a try says when the huddle would split" {
   expect room.ask(each(ann, bob), "try A2 1") == "That bird can't leave, or the huddle would split."
 }
 
+test "moves points to try, unless the bird has nowhere to go" {
+  room = room_with()
+  expect room.ask(ann, "moves a4").ends_with("\nTo see who else it affects: try A4 SPOT")
+  expect room.ask(ann, "moves A1") == "A1 can't shuffle: it's hemmed in."
+}
+
 // Has everyone else stand still until the wind blows.
 fn gust_after(take current: Game, action: Action) -> Gust fails Refusal {
   var gust = current.play(current.awaited(), action).gust

@@ -93,6 +93,14 @@ Of the game's rules (game.stet, secrecy.stet, huddle.stet, weather.stet and scor
 - A refused action changes nothing. The player who is awaited can always pass or refuse, and that
   moves the game on.
 
+Of `try` (trial.stet and room.stet):
+- The losses that it works out for a shuffle are the ones on the board once that shuffle is made, or
+  the ones that the wind takes if it ends the round. It finds just the birds with eggs whose loss
+  changes. Putting them into words is only tested.
+- It warns you just when the shuffle costs or saves one of your own eggs this round, and never warns
+  you about another player's.
+- It changes nothing in the game or the room, not even the turn's clock, and only you are answered.
+
 Of the bots (bot.stet):
 - A bot never offers, names or accepts a deal that raises the coming loss of its own bird with an
   egg, unless it's paid. It never pays for a bird with no egg.
@@ -129,7 +137,10 @@ Of the server around them (room.stet, code.stet, lobby.stet, talk.stet and main.
 - The deal, the course of the storm, and that each direction has the right name.
 - Reading a typed line, including its price and who pays it, the names of birds and spots, and the
   words and numbers on each screen.
-- That offers, counters and payments fit 80 columns, and that nobody is dropped while others haggle.
+- That `try` refuses just the shuffles that `move` would refuse their owner, for the same reason, and
+  that its rows are in the order of the birds' names.
+- That offers, counters, payments and `try` fit 80 columns, and that nobody is dropped while others
+  haggle.
 - That bots do name prices and offer fish, that their moves are legal, and how often they trade and
   earn the bonus.
 - That each row of talk names its speaker, and that reconnecting doesn't let anyone flood a room.

@@ -326,6 +326,17 @@ pub fn Room.run(edit self, client: ClientId, order: RoomCommand) fails Refused {
   claim if succeeds and order is :play(_) { Room.play_own returned _ }
   claim if fails { identical(self, old self) }
 
+  // A try changes nothing, not even the turn's clock. In a game, it has one answer, for its sender.
+  claim if order is :trial(_, _) {
+    identical(self, Room { ..old self, notices: @notices }) and succeeds == (@game is not none)
+  }
+
+  claim if succeeds and order is :trial(_, _) {
+    @notices.size == (old @notices).size + 1
+      and (old @notices).is_prefix_of(@notices)
+      and @notices[@notices.size - 1].to == client
+  }
+
   seat = @seat_of(client)
   if @game is none and order is :look | :score | :moves(_) | :trial(_, _) | :play(_) {
     fail Refused { reason: "The game hasn't begun. Type: start" }

@@ -71,63 +71,62 @@ turn that your birds took in the wind, so those who stood in front need everyone
 ## What's proved
 Of the game's rules (game.stet, secrecy.stet, huddle.stet, weather.stet and score.stet):
 - The huddle is always in one piece, with one bird to a cell, even while a bird is shuffling.
-- A bird that shuffles has a way to its new place that keeps touch with the huddle, and never passes
-  between two birds.
-- Only the player who is awaited can act, so only the owner who was asked can answer a swap.
+- A bird that shuffles keeps touch with the huddle all the way, and never squeezes through a gap
+  that's narrower than a bird. It may pass between two birds that have a whole cell between them.
+- Nobody acts out of turn, and only the owner who was asked can answer a swap.
 - A bird changes its place in the huddle only by its owner's choice. A swap is between neighbors,
   and with two owners it happens only when both have named the same two birds, price and payer.
 - Everyone is dealt 10 fish. The total never changes, and nobody has fewer than none. Fish change
   hands only together with such a swap, and then exactly its price, between its two owners.
-- A swap can be offered at just the prices that its payer has. It can be countered once, with another
-  such price for the same birds. The whole exchange is three actions at most, and uses up one turn.
+- An offer can name any price that the payer can afford, and no more. So can a counter, which is for
+  the same birds at another price. There's one counter at most, and the whole exchange is one turn.
 - Warmth is lost only as a round ends. Each bird loses exactly what `rules` says for its place and
   that wind, or all that it has left. A neighbor never makes a bird colder.
 - As each round ends, and at no other time, the huddle creeps one cell downwind, and each bird that
-  kept its egg with nobody straight upwind earns one turn in the wind.
-- A player's view of the game has their own birds' warmth, and is the same however warm the others
-  are, as long as the same birds have eggs. So is the outcome or refusal of anyone's action, such as
-  an offer or a counter, if the same birds have eggs after it.
-- Each egg is worth 10 points, and each fish is worth one to a player who has an egg. With nine eggs
-  in the colony, each turn in the wind adds one, and otherwise there's no bonus. Those with the most
-  points win, unless they have none.
-- A refused action changes nothing. The player who is awaited can always pass or refuse, and that
-  moves the game on.
+  kept its egg with no neighbor straight upwind earns one turn in the wind.
+- Your view of the game has your own birds' warmth. Of anyone else's, it has only whether each bird
+  still has its egg. The game's answer to a move, an offer or a counter gives away no more than that.
+- Each egg is worth 10 points, and each fish is worth one to a player who has an egg. With nine or more
+  eggs in the colony, each turn in the wind adds one, and otherwise there's no bonus. Those with the
+  most points win, unless they have none.
+- A move that's against the rules changes nothing. You can always pass on your turn, or say no to an
+  offer, and that moves the game on.
 
 Of `try` (trial.stet and room.stet):
-- The losses that it works out for a shuffle are the ones on the board once that shuffle is made, or
-  the ones that the wind takes if it ends the round. It finds just the birds with eggs whose loss
-  changes. Putting them into words is only tested.
-- It warns you just when the shuffle costs or saves one of your own eggs this round, and never warns
-  you about another player's.
+- If the shuffle is the next move, the losses that `try` worked out are the ones on the board after
+  it, or the ones that the wind takes if it ends the round. It finds every bird with an egg whose loss
+  would change, and no others. Putting them into words is only tested.
+- It warns you whenever the shuffle would cost or save one of your own eggs this round, if nobody
+  else moved. It gives no other warnings, so none about another player's eggs.
 - It changes nothing in the game or the room, not even the turn's clock, and only you are answered.
 
-Of the bots (bot.stet):
-- A bot never offers, names or accepts a deal that raises the coming loss of its own bird with an
-  egg, unless it's paid. It never pays for a bird with no egg.
+Of the bots' choices (bot.stet):
+- Unless it's paid, a bot never offers or accepts a deal that leaves its own egg colder this round.
+  It never pays to swap a bird of its own that has no egg.
 - If it would accept an offer or a counter, it would accept either at a better price.
 
 Of the server around them (room.stet, code.stet, lobby.stet, talk.stet and main.stet):
-- Whatever a room draws from a player's view is addressed to that player alone. A bot never sees a
-  person's view.
+- A screen that's drawn from your view of the game is addressed to you alone, and no bot sees your
+  view.
 - A rejoin code is 16 bytes from the system's random source, and is addressed only to its holder.
   While a game lasts, nobody changes seats, and only a seat's own code lets anyone take it over.
-- The lobby puts a room's message only in the outbox of the client that it's addressed to. A
-  connection takes only its own client's outbox, and sends commands only as that client. No two
-  clients are given the same id.
+- A room's message is queued only for the connection that it's addressed to. No connection can take
+  another's messages, or send commands as another.
 - A person's move is the one that was read from their line, and is made at most once, for their own
   seat. Otherwise the server only ever passes or refuses for them, once they have left or their time
   is up. Without a move, a room leaves its game as it is, unless it gives up a deserted one.
-- A room never waits for a bot, or for a player who has left. While anyone is connected, the turn's
-  clock restarts after each move, and at no other time. If a room is checked when that time is up, a
-  move is made, and nobody else who may yet act loses a turn.
+- A room never waits for a bot, or for a player who has left.
+- While anyone is connected, the clock restarts after each move, offer, counter or answer, and at no
+  other time. Once the server finds that a player's time is up, it passes or refuses for them, and
+  for nobody else who is still playing. That it looks every second is only tested.
 
 ### Where the proofs stop
 - They don't say that a call can't panic, or how long it takes. A panic in a room ends one
   connection or one check of its clock, and undoes that change. One in the search for rooms whose
   time is up would end the server.
-- The server's proofs go one step at a time, and main.stet rules out other ways to reach each step.
-  They rest on `Game.view` and `Code.expose` being the only ways to read those secrets, so a new
-  one would need claims of its own.
+- The server's proofs follow a command or a message one step at a time, and main.stet rules out other
+  ways to reach each step. They assume that warmth is read only by `Game.view`, and a rejoin code only
+  by `Code.expose`. A new way to read either would need claims of its own.
 - Players can still reason about warmth. Every flock starts with the same total, and losses and
   lost eggs are public. A bot's choices hint at its own warmth, as a person's do, and so does
   whether it will buy or sell shelter.
@@ -141,12 +140,12 @@ Of the server around them (room.stet, code.stet, lobby.stet, talk.stet and main.
   that its rows are in the order of the birds' names.
 - That offers, counters, payments and `try` fit 80 columns, and that nobody is dropped while others
   haggle.
-- That bots do name prices and offer fish, that their moves are legal, and how often they trade and
-  earn the bonus.
+- That bots do name prices and offer fish, that their moves are legal and are played as they chose
+  them, and how often they trade and earn the bonus.
 - That each row of talk names its speaker, and that reconnecting doesn't let anyone flood a room.
 - That a legal command is carried out and not refused.
-- That messages do arrive, and that an outbox or a refusal is written to its own connection.
-- That each room's clock is checked every second, and what becomes of a deserted game.
+- That messages do arrive, and that each message or refusal is written to the right socket.
+- What becomes of a deserted game.
 - The lobby's record of who is in which room, the limits on clients, the rest of the bots' play, and
   players who act at the same time.
 - A full server: test/run.stet has 1,000 players each play a game at once.

@@ -41,3 +41,50 @@ These are already settled, or in README.md's warnings, and behave as they're des
 - A restart ends every game.
 - With four players, a flock's first two lost eggs narrowed its third bird's warmth to between 9 and
   26 values, out of 49.
+
+## 2027-01-09, at f86467b: a second look, and no bug found
+
+### What I tried
+I kept to what the review above left out. The first two used callers that aren't committed, and the
+rest used the built server.
+- **Every shape of huddle.** All 8,182,213 have the spots that a separate flood fill gives, including
+  the 159,940 with a hollow. In each of the 683,101 that differ by more than a turn or a mirror, every
+  bird can reach just the spots that the model says.
+- **6,000 games between bots,** with their warmth in view. See point 1.
+- **3,000 games against one to three bots,** haggling at random prices. I checked 31,912 of their
+  answers to offers, 1,836 answers to counters and 3,950 offers of their own against NOTES.md, as far as
+  one can without their warmth. All agreed, and every game ended with all of its fish.
+- **Long sessions:** 40 connections played 3,243 games in nine minutes, half of them with heavy talk.
+  Each was sent 8 to 14 MB. Nobody was dropped, and the server stayed under 6 MB.
+- **Lines in pieces:** an offer cut short by a lost connection isn't played. A line that's typed a byte
+  at a time survives other players' talk, and half a line doesn't lose its place on a full server.
+- **Other input:** talk in Chinese and Persian, joined emoji, HTTP in mid-game, and a move that arrived
+  while the server was paused for longer than the turn. It was played.
+
+### For the owner to decide
+I saw each of these. None goes against SPEC.md, README.md or NOTES.md, but each could hurt a player.
+1. **A bot can throw away its own egg, and everyone's bonus with it.** On the last move of one game, A1
+   had 9 warmth and would lose 4, and A6 had 4 and would lose 9. Their bot swapped them, and lost both
+   eggs, where passing would have kept one and earned the colony's bonus. In 1,113 of the 6,000 games, a
+   bot made a move that left fewer of its eggs set to last that round. In 43, such a move was the game's
+   last, and cost the bonus. Bots also offered fish 133 times for a place where the egg would still be
+   lost that round. Nothing promises that bots play well, so I don't count this as a bug.
+2. **A waiting player's `try` and `moves` use spot numbers that aren't on their screen.** Ann shuffles,
+   and it's Bob's turn. Cy gets no new board, but the spots have been renumbered, so his `try C2 4`
+   is about another place than the 4 that he sees, with no warning. A random first shuffle changed some
+   number in all of 100 games, and 63% of the numbers in all. `look` puts it right.
+3. **Following the advice to rejoin can close the connection.** The server says
+   `come back and type: rejoin floe CODE`. Pasted as the first line, that gets
+   `A name is 1 to 16 letters or digits.` and is cut off, while the player's 15 seconds may be running.
+   So is an empty first line, and so are `José` and `Zoë`, since only a to z count as letters.
+4. **A player who comes back without their code is told that someone has their name.** Play README.md's
+   game against two bots, close the client, and type `ann` and `join floe` again. The answer is
+   `Someone in that room already has your name.`, with no word of `rejoin`, and `rooms` lists ann as
+   playing. NOTES.md keeps that room for 30 minutes. A player who typed `leave` gets the same answer
+   while the others play on.
+5. **Nobody can clear a seat.** After a game with three bots, a friend gets `That room is full.` A
+   connection that goes silent without closing keeps its seat and its name, and there's no code to take
+   it back with before the first game. Ann then had to wait out 13 whole turns and answers of Bob's in
+   one game, which is 26 minutes at the usual pace. In both cases the way out is another room.
+6. **Talk with a tab or a right-to-left mark in it gets `That isn't a command.`** Refusing it is
+   deliberate, but that reason doesn't tell the speaker what to change.

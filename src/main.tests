@@ -935,3 +935,23 @@ test "tries that cross with a move see the huddle before it or after it" with sc
       or (to_bob.starts_with("ann shuffles ") and to_bob.ends_with(send("bob", "try {bobs}")))
   })
 }
+
+test "a repeated agreement is refused once, even after rejoining, and buys no time" with scenarios {
+  with_server(() => {
+    line = rejoin_line(start_trio()[1])
+    (a, b) = ask_bob(flock_size: 4, terms: "get 2")
+    agreement = agreeing_line(receive("bob"))
+    _ = send("bob", agreement)
+    wait(110s)
+    _ = send("new", "bob\n{line}")
+    _ = receive("ann")
+    expect send("new", agreement) == "That deal is over. To offer it afresh, type it again.\n"
+    expect receive("ann") == ""
+    if each(true, false) {
+      expect send("new", agreement).starts_with("bob asks ann to swap {b} and {a}.")
+    } else {
+      wait(10s)
+      expect receive("ann").starts_with("* bob is out of time.\nbob stands still.\n")
+    }
+  })
+}

@@ -211,3 +211,62 @@ test "all through a game, a try foretells what the wind then does" (
     )
   }
 }
+
+const deal_is_over = "That deal is over. To offer it afresh, type it again."
+
+fn Room.run_out_of_time(edit self) -> List<Notice> {
+  @keep_time(@waiting_since + 2m, 2m)
+  @take_notices()
+}
+
+// The line gets just the warning, and leaves the game and its clock as they were. Typed again, it's
+// an offer.
+fn Room.expect_warning(edit self, client: ClientId, line: Str) {
+  before = copy self
+  expect @type_line(client, line) == [Notice { to: client, text: deal_is_over }]
+  expect @game == before.game and @waiting_since == before.waiting_since
+  @expect_offer(client, line)
+}
+
+fn Room.expect_offer(edit self, client: ClientId, line: Str) {
+  expect @type_line(client, line)[0].text.starts_with("bob asks ann to swap B6 and A5.")
+}
+
+test "an agreement that's sent twice is refused once, and other terms are an offer at once" {
+  var room = room_with()
+  _ = room.type_line(ann, "swap A5 B6 get 2")
+  _ = room.type_line(bob, "swap B6 A5 pay 2")
+  expect room.playing().view(0).fish == [12, 8]
+  if each(true, false) {
+    room.expect_warning(bob, "swap B6 A5 pay 2")
+  } else {
+    room.expect_offer(bob, "swap B6 A5 {each("pay 1", "get 2", "")}")
+  }
+}
+
+test "an agreement that's late is refused, but only on the next turn" {
+  var room = room_with()
+  _ = room.type_line(ann, "swap A5 B6 get 2")
+  _ = room.run_out_of_time()
+  expect room.playing().view(0).fish == [10, 10] and room.playing().view(0).huddle == drawn(opening)
+  if each(true, false) { return room.expect_warning(bob, "swap B6 A5 pay 2") }
+  _ = room.type_line(bob, "pass")
+  room.expect_offer(bob, "swap B6 A5 pay 2")
+}
+
+test "a deal that was refused in time can be offered back at once" {
+  var room = room_with()
+  _ = room.type_line(ann, "swap A5 B6 get 2")
+  _ = room.type_line(bob, "no")
+  room.expect_offer(bob, "swap B6 A5 pay 2")
+}
+
+test "an agreement to a counter that's sent twice is refused in the next round" {
+  var room = room_with()
+  _ = room.type_line(ann, "pass")
+  _ = room.type_line(bob, "swap B6 A5")
+  _ = room.type_line(ann, "counter A5 B6 get 3")
+  _ = room.type_line(bob, "swap B6 A5 pay 3")
+  expect room.playing().view(0).round == 1 and room.playing().view(0).fish == [13, 7]
+  room.expect_warning(bob, "swap B6 A5 pay 3")
+}

@@ -1,4 +1,5 @@
 // These tests put a room in a known position, which a whole server's random deal doesn't allow.
+import tasks
 import ./command
 import ./drawings { drawn }
 import ./game { game_for_two }
@@ -269,4 +270,99 @@ test "an agreement to a counter that's sent twice is refused in the next round" 
   _ = room.type_line(bob, "swap B6 A5 pay 3")
   expect room.playing().view(0).round == 1 and room.playing().view(0).fish == [13, 7]
   room.expect_warning(bob, "swap B6 A5 pay 3")
+}
+
+// Starts a game in which the first `people` seats are those of the clients with the same numbers,
+// and the rest are bots'. What they're sent is left in the room.
+fn started(player_count: PlayerCount, people: Int) -> Room {
+  var room = Room("floe")
+  for seat in 0..people { room.join(ClientId(seat), "p{seat}") }
+  for _ in people..player_count { room.run(ClientId(0), :add_bot) }
+
+  room.run(ClientId(0), :start)
+  room
+}
+
+// Cuts the player off if they're connected, and otherwise brings them back.
+fn Room.come_or_go(edit self, seat: Int) {
+  if @players[seat].presence is :here(client) { return @lose_connection(client) }
+  own = @players[seat].code else panic("a person has a code")
+  @rejoin(ClientId(seat), @check_code(own.expose()) else panic("it's their code")) catch _ {}
+}
+
+// A line that the awaited player might type. It may be against the rules.
+fn random_move(seen: View, edit rng: random.Rng) -> Text {
+  terms = ["", " pay 1", " get 1", " get 9"][rng.below(4)]
+  if seen.offer is some(offer) {
+    birds = "{board.bird_name(seen, offer.asked)} {board.bird_name(seen, offer.asker)}"
+    return match rng.below(4) {
+      0 => "no"
+      1 => "counter {birds}{terms}"
+      else => agreeing_line(seen)
+    }
+  }
+
+  mine = rng.choice(seen.flock(seen.seat)) else panic("a player has birds")
+  name = board.bird_name(seen, mine)
+  match rng.below(12) {
+    0 => "pass"
+    1..=2 => "move {name} {rng.between(1, 20)}"
+    else => "swap {name} {board.bird_name(seen, rng.below(12))}{terms}"
+  }
+}
+
+fn agreeing_line(seen: View) -> Text {
+  story.prompt(seen, ["a", "b", "c", "d"]).cut_text("To agree: ").1?.cut('.').0
+    else panic("an offer is standing")
+}
+
+// `line` agrees to the last offer or counter that was put to a person.
+data LastDeal { line: Text = "", is_owed_warning: Bool = false }
+
+test "in any game, just those lines that repeat a deal that's over are warned of, and once" (
+  player_count: PlayerCount,
+  seed: u32,
+) {
+  var rng = random.new(seed)
+  people = rng.between(1, player_count)
+  var room = started(player_count, people), deals = List.filled(people, LastDeal {})
+  while room.game is not none {
+    current = copy room.playing()
+    seat = current.awaited()
+    seen = current.view(seat)
+    is_answering = seen.offer is not none
+    if is_answering { deals[seat] = LastDeal { line: agreeing_line(seen) } }
+
+    someone = rng.below(people)
+    if rng.below(8) == 0 {
+      for _ in 0..2 { room.come_or_go(someone) }
+      _ = tasks.sleep(1s)
+    }
+
+    _ = room.take_notices()
+    if someone != seat and deals[someone].line != "" {
+      expect room.ask(ClientId(someone), deals[someone].line) == "It isn't your turn."
+    }
+
+    if rng.below(12) == 0 {
+      _ = room.run_out_of_time()
+      deals[seat].is_owed_warning = is_answering
+      continue
+    }
+
+    is_repeat = deals[seat].line != "" and rng.below(4) == 0
+    line = if is_repeat { copy deals[seat].line } else { random_move(seen, edit rng) }
+    waiting_since = room.waiting_since
+    notices = room.type_line(ClientId(seat), line)
+    if deals[seat].is_owed_warning and line == deals[seat].line {
+      expect notices == [Notice { to: ClientId(seat), text: deal_is_over }]
+      expect room.game == current and room.waiting_since == waiting_since
+      deals[seat].is_owed_warning = false
+    } else {
+      expect notices[0].text != deal_is_over
+      if room.game != current {
+        deals[seat].is_owed_warning = is_answering and line == deals[seat].line
+      }
+    }
+  }
 }

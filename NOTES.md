@@ -19,6 +19,8 @@
 11. The losses that `try` shows are the ones that the board shows once that shuffle is made. If the
     shuffle ends the round, they're the ones that the wind then takes.
 12. Trying changes nothing in the game, and uses up no turn.
+13. One agreement, sent twice or too late, never becomes an offer of mine without a warning. That
+    covers the last offer or counter that was put to me, until my next turn is over.
 
 ## Other rules that a player would notice
 The game's own rules, with their numbers, are what the `rules` command prints (src/help.stet).
@@ -51,6 +53,11 @@ SPEC.md and the ticket for fish left these open, and the owner has settled each 
 - A counter has as long for its answer as an offer has.
 - Whoever must answer is shown the terms, both birds' losses with and without the swap, and the line
   that agrees, and again on `look` or `rejoin`. That, and all news of fish, fits 80 columns.
+- If a person agreed to the last offer or counter that was put to them, or ran out of time, then on
+  their next turn that agreement is refused, once, with `That deal is over.` That comes before any
+  other reason, such as too few fish. Only they are answered, and their turn and its clock run on.
+  Rejoining makes no difference. A line that's refused for another reason doesn't use the warning up.
+- That warning is never given to a bot, for agreeing to an offer that's standing, or in a later game.
 - Unless it's paid, a bot never agrees to a swap that raises the coming loss of its own bird with an
   egg. It names a price if it can spare the warmth and the asker can pay.
 - A bot that would accept a deal also accepts the same swap at a better price.

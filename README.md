@@ -64,6 +64,10 @@ Shelter has a price, and everyone starts with 10 fish. `swap A3 B3 pay 2` offers
 other terms, as in `counter B3 A3 get 4`. You then agree with `swap A3 B3 pay 4` or say `no`, and
 can't counter back. However it ends, that was your turn. Bots bargain too.
 
+If you agree twice, or just too late, the same `swap` on your next turn gets `That deal is over. To
+offer it afresh, type it again.` That's only for the last offer or counter that was put to you. Any
+other line that's late or repeated counts as your next turn, if that has begun when it arrives.
+
 A bird with no warmth loses its egg. After twelve rounds, each egg is worth 10 points, and each fish
 is worth one if you have an egg. If nine of the twelve eggs survive, you also get a point for each
 turn that your birds took in the wind, so those who stood in front need everyone else's eggs too.
@@ -115,6 +119,10 @@ Of the server around them (room.stet, code.stet, lobby.stet, talk.stet and main.
 - A person's move is the one that was read from their line, and is made at most once, for their own
   seat. Otherwise the server only ever passes or refuses for them, once they have left or their time
   is up. Without a move, a room leaves its game as it is, unless it gives up a deserted one.
+- When a person agrees to an offer or a counter, or runs out of time for one, the room records the
+  agreement. While it's on record, that line isn't played as an offer. It gets a warning instead, which
+  goes to them alone, and clears the record but changes nothing else. Otherwise only their own next
+  move, their time running out or a new game changes the record, so rejoining doesn't.
 - A room never waits for a bot, or for a player who has left.
 - While anyone is connected, the clock restarts after each move, offer, counter or answer, and at no
   other time. Once the server finds that a player's time is up, it passes or refuses for them, and

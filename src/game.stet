@@ -166,6 +166,16 @@ spec fn is_awaited(game: Game, seat: Seat) -> Bool {
   }
 }
 
+// What the awaited player would do to agree, if they have an offer or a counter to answer.
+pub fn Game.agreement(self) -> Action? {
+  claim every action: Action {
+    (result == action) == (@offer is some(offer) and is_agreement(action, offer))
+  }
+
+  offer = try @offer
+  :swap(offer.asked, offer.asker, -offer.price)
+}
+
 // What's done for a player who doesn't act in time. It never moves a bird.
 pub fn Game.default_action(self) -> Action {
   claim result is :pass | :decline

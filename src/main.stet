@@ -22,7 +22,8 @@ claim never uses Code.expose except [Room.give_code]
 
 // Birds move only in Game.play. Each of these two has a claim about whose seat it plays for.
 claim never uses Game.play except [Room.play_own, Room.play_for]
-claim never uses Room.play_own except [Room.run]
+claim never uses Room.play_own except [Room.take_move]
+claim never uses Room.take_move except [Room.run]
 claim never uses Room.play_for except [Room.move_on, Room.keep_time]
 claim never uses Room.keep_time except [Lobby.keep_time]
 

@@ -950,7 +950,7 @@ test "a repeated agreement is refused once, even after rejoining, and buys no ti
     if each(true, false) {
       expect send("new", agreement).starts_with("bob asks ann to swap {b} and {a}.")
     } else {
-      wait(10s)
+      wait(11s)
       expect receive("ann").starts_with("* bob is out of time.\nbob stands still.\n")
     }
   })

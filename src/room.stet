@@ -49,6 +49,9 @@ type Player { name: Text, presence: Presence, code: Code? = none }
 // A player's position in `players` is their seat. `notices` collects what players have to be told,
 // until the lobby delivers it. `waiting_since` is when the awaited player was prompted, or when
 // the room was deserted. `allowances` has one for each seat, whoever is in it.
+//
+// Agreeing and offering are the same line. So `closed_deals` has, for each seat, the agreement that
+// its player last made or was too late to make, until they're warned of it or act again.
 pub type Room {
   name: Name,
   players: List<Player> = [],
@@ -56,6 +59,7 @@ pub type Room {
   notices: List<Notice> = [],
   waiting_since: MonotonicTime,
   allowances: [Bucket; max_players],
+  closed_deals: [Action?; max_players] = [none; max_players],
 }
   // While a game lasts, nobody changes seats, and only a ticket lets anyone take one over.
   claim every method except [rejoin, set_presence] {
@@ -88,6 +92,11 @@ pub type Room {
     @game is none
       or Game.play never returned _
       or (last Clock.monotonic returned now and @waiting_since == now)
+  }
+
+  // Nothing else, such as rejoining or a bot's move, makes the room forget a deal.
+  claim every method except [run, start, take_move, play_own, warn_of_closed_deal, keep_time] {
+    @closed_deals == old @closed_deals
   }
 
   // The helpers that are left out here are private, and their callers go on to `move_on`.
@@ -321,10 +330,15 @@ pub fn Room.rejoin(edit self, client: ClientId, ticket: Ticket) fails Refused {
 }
 
 pub fn Room.run(edit self, client: ClientId, order: RoomCommand) fails Refused {
-  claim before Room.play_own(_, mover, move) { mover == client and order == :play(move) }
-  claim Room.play_own.calls.size <= 1
-  claim if succeeds and order is :play(_) { Room.play_own returned _ }
+  claim before Room.take_move(_, mover, move) { mover == client and order == :play(move) }
+  claim Room.take_move.calls.size <= 1
+  claim if succeeds and order is :play(_) { Room.take_move returned _ }
   claim if fails { identical(self, old self) }
+
+  // Only a move, or a new game, makes the room forget a deal.
+  claim @closed_deals == old @closed_deals
+    or order is :play(_)
+    or (order is :start and old @game is none)
 
   // A try changes nothing, not even the turn's clock. In a game, it has one answer, for its sender.
   claim if order is :trial(_, _) {
@@ -359,8 +373,54 @@ pub fn Room.run(edit self, client: ClientId, order: RoomCommand) fails Refused {
     :score => @show(seat, :standings)
     :moves(bird) => @show(seat, :moves(bird))
     :trial(bird, spot) => @show(seat, :trial(bird, spot))
-    :play(move) => @move_on(has_new_round: @play_own(client, move))
+    :play(move) => @take_move(client, move)
   }
+}
+
+// A move that a person typed is made once, and for their own seat.
+fn Room.take_move(edit self, client: ClientId, move: Move) fails Refused {
+  claim before Room.play_own(_, seat, action) {
+    (old self).is_seated(client, seat)
+      and last Room.action_for(_, reader, typed) returned meant
+      and reader == client
+      and typed == move
+      and meant == action
+      and not (old self).reopens_deal(seat, action)
+  }
+
+  claim Room.play_own.calls.size <= 1
+  claim if fails { identical(self, old self) }
+
+  // If it's neither made nor failed, it would have offered a closed deal afresh. Its sender is
+  // warned, once, and nothing else changes.
+  claim if succeeds and Room.play_own never returned _ {
+    last Room.action_for returned action and any seat: Seat {
+      (old self).is_seated(client, seat)
+        and (old self).reopens_deal(seat, action)
+        and has_told(old self, self, seat, story.deal_is_over)
+        and @closed_deals[seat] is none
+        and identical(self, Room { ..old self, notices: @notices, closed_deals: @closed_deals })
+    }
+  }
+
+  claim every seat in 0..max_players {
+    (old self).is_seated(client, seat) or @closed_deals[seat] == (old @closed_deals)[seat]
+  }
+
+  (seat, action) = (@seat_of(client), @action_for(client, move))
+  if @reopens_deal(seat, action) { return @warn_of_closed_deal(seat) }
+  @move_on(has_new_round: @play_own(seat, action))
+}
+
+fn Room.reopens_deal(self, seat: Seat, action: Action) -> Bool {
+  current = @game else return false
+  current.awaited() == seat and current.agreement() is none and @closed_deals[seat] == action
+}
+
+// This doesn't fail as other refusals do, since that would undo forgetting the deal.
+fn Room.warn_of_closed_deal(edit self, seat: Seat) {
+  @closed_deals[seat] = none
+  @tell(seat, story.deal_is_over)
 }
 
 fn Room.playing(self) -> read Game { @game else panic("a game is being played") }
@@ -425,6 +485,7 @@ fn Room.start(edit self) fails Refused {
     else fail Refused { reason: "It takes two to huddle. Wait for a friend, or type: bot" }
   var rng = random.new(Random.below(Int.max_value()))
   @game = game.deal(player_count, edit rng)
+  @closed_deals = [none; max_players]
   for seat in 0..player_count {
     @tell(seat, "The storm begins. Your birds have the letter {board.letter(seat)}.")
     @give_code(seat)
@@ -479,6 +540,16 @@ pub fn Room.keep_time(edit self, now: MonotonicTime, turn_time: Duration) {
     room.players.get(seat)?.presence is some(:bot | :gone) or not Game.play called
   }
 
+  // The agreement that they were too late to make is recorded, and other players' records stay.
+  claim every seat in 0..max_players {
+    @closed_deals[seat]
+      == if Game.play called and old @game is some(was) and was.awaited() == seat {
+        was.agreement()
+      } else {
+        (old @closed_deals)[seat]
+      }
+  }
+
   if not @is_overdue(now, turn_time) { return }
   if @is_deserted() {
     @game = none
@@ -487,25 +558,31 @@ pub fn Room.keep_time(edit self, now: MonotonicTime, turn_time: Duration) {
 
   seat = @playing().awaited()
   @announce("* {@players[seat].name} is out of time.")
+  @closed_deals[seat] = @playing().agreement()
   @move_on(has_new_round: @play_for(seat, @playing().default_action()))
 }
 
-// A move that a person typed is made once, and for their own seat.
-fn Room.play_own(edit self, client: ClientId, move: Move) -> Bool fails Refused {
-  claim before Game.play(_, seat, action) {
-    (old self).is_seated(client, seat)
-      and last Room.action_for(_, reader, typed) returned meant
-      and reader == client
-      and typed == move
-      and meant == action
-      and not Game.play called
+// Makes a move that a person typed.
+fn Room.play_own(edit self, seat: Seat, action: Action) -> Bool fails Refused {
+  claim before Game.play(_, actor, played) {
+    actor == seat and played == action and not Game.play called
   }
 
   claim if succeeds { Game.play returned _ }
 
-  @play(@seat_of(client), @action_for(client, move)) catch Refusal(reason) {
+  // An agreement is recorded, and any other move clears the record.
+  claim if succeeds {
+    old @game is some(was)
+      and @closed_deals[seat] == if was.agreement() == action { some(action) } else { none }
+  }
+
+  is_agreement = @playing().agreement() == action
+  has_new_round = @play(seat, action) catch reason {
     fail Refused { reason: story.refusal(reason) }
   }
+
+  @closed_deals[seat] = if is_agreement { action } else { none }
+  has_new_round
 }
 
 // For a person, the server only ever passes or refuses, which moves no bird.

@@ -366,3 +366,23 @@ test "in any game, just those lines that repeat a deal that's over are warned of
     }
   }
 }
+
+test "a new game has no deals that are over" {
+  var room = room_with()
+  _ = room.type_line(ann, "swap A5 B6 get 2")
+  _ = room.type_line(bob, "swap B6 A5 pay 2")
+  room.game = none
+  _ = room.type_line(ann, "start")
+  room.game = room_with().game
+  _ = room.type_line(ann, "pass")
+  room.expect_offer(bob, "swap B6 A5 pay 2")
+}
+
+test "agreeing to the same terms a second time isn't refused if they're on offer again" {
+  var room = room_with()
+  _ = room.type_line(ann, "pass")
+  for _ in 0..2 {
+    _ = room.type_line(bob, "swap B6 A5 pay 1")
+    expect room.type_line(ann, "swap A5 B6 get 1")[0].text.starts_with("ann agrees")
+  }
+}

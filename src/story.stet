@@ -123,6 +123,8 @@ fn change_row(seen: View, change: Change) -> Text {
 
 pub const price_rule = "A price is pay or get, then a whole number from 1 up to what the payer has."
 
+pub const deal_is_over = "That deal is over. To offer it afresh, type it again."
+
 pub table refusal(reason: Refusal) -> Str {
   :game_over          => "The game is over."
   :not_your_turn      => "It isn't your turn."

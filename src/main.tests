@@ -955,3 +955,21 @@ test "a repeated agreement is refused once, even after rejoining, and buys no ti
     }
   })
 }
+
+test "a player who neither moved nor is awaited is sent a board if a bird has moved"
+    with scenarios {
+  with_server(() => {
+    _ = start_trio()
+    if each(true, false) {
+      _ = send("ann", "move {open_shuffle("ann", "A")}")
+    } else {
+      (a, b) = ask_bob(flock_size: 4)
+      expect receive("cy") == "ann asks bob to swap {a} and {b}.\nWaiting for bob.\n"
+      _ = send("bob", "swap {b} {a}")
+    }
+
+    expect receive("cy").cut('\n').1 == send("cy", "look")
+    _ = send("bob", "pass")
+    expect receive("ann").ends_with("\nbob stands still.\nWaiting for cy.\n")
+  })
+}

@@ -386,3 +386,24 @@ test "agreeing to the same terms a second time isn't refused if they're on offer
     expect room.type_line(ann, "swap A5 B6 get 1")[0].text.starts_with("ann agrees")
   }
 }
+
+// Returns all that the notices have for one client.
+fn sent_to(client: ClientId, notices: [Notice]) -> Text {
+  notices.filter(notice => notice.to == client).map(notice => copy notice.text).join("\n")
+}
+
+fn board_count(screen: Str) -> Int { screen.count("Warmth, and the loss that's coming:") }
+
+test "whoever moves a bird is sent the new board before they wait" {
+  var room = room_with()
+  notices = room.type_line(ann, each("move A4 7", "swap A4 A2"))
+  expect sent_to(ann, notices).cut('\n').1 == sent_to(ann, room.type_line(ann, "look"))
+  expect sent_to(ann, notices).ends_with("\nWaiting for bob.")
+  expect sent_to(bob, notices).cut('\n').1 == sent_to(bob, room.type_line(bob, "look"))
+}
+
+test "a player who waits is sent no board if no bird has moved" {
+  var room = room_with()
+  notices = room.type_line(ann, each("pass", "swap A5 B6"))
+  expect board_count(sent_to(ann, notices)) == 0 and board_count(sent_to(bob, notices)) == 1
+}

@@ -151,6 +151,9 @@ fn first_huddle(player_count: PlayerCount, edit rng: random.Rng) -> Huddle {
 
 pub fn Game.is_over(self) -> Bool { @round == round_count }
 
+// Where each bird stands, which is no secret.
+pub fn Game.cells(self) -> read List<Cell> { @huddle.cells }
+
 // The player who has to act next. Each round begins one seat further on.
 pub fn Game.awaited(self) -> Seat {
   claim is_awaited(self, result)

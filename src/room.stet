@@ -48,7 +48,8 @@ type Player { name: Text, presence: Presence, code: Code? = none }
 
 // A player's position in `players` is their seat. `notices` collects what players have to be told,
 // until the lobby delivers it. `waiting_since` is when the awaited player was prompted, or when
-// the room was deserted. `allowances` has one for each seat, whoever is in it.
+// the room was deserted. `allowances` has one for each seat, whoever is in it. `last_boards` has
+// where the birds stood on the last board that was drawn for each seat.
 //
 // Agreeing and offering are the same line. So `closed_deals` has, for each seat, the agreement that
 // its player last made or was too late to make, until they're warned of it or act again.
@@ -59,6 +60,7 @@ pub type Room {
   notices: List<Notice> = [],
   waiting_since: MonotonicTime,
   allowances: [Bucket; max_players],
+  last_boards: [List<Cell>; max_players] = [[], [], [], []],
   closed_deals: [Action?; max_players] = [none; max_players],
 }
   // While a game lasts, nobody changes seats, and only a ticket lets anyone take one over.
@@ -103,6 +105,19 @@ pub type Room {
   claim every method except [set_presence, play, play_own, play_for] {
     if (old self).is_live() { @is_live() }
   }
+
+  claim every method except [set_presence, play, play_own, play_for] {
+    if (old self).are_boards_current() { @are_boards_current() }
+  }
+
+// Spots are numbered from where the birds stand. So while a game waits, that has to be where they
+// were on each connected player's last board.
+spec fn Room.are_boards_current(self) -> Bool {
+  current = @game else return true
+  every seat in 0..max_players {
+    if @players.get(seat)?.presence is some(:here(_)) { @last_boards[seat] == current.cells() }
+  }
+}
 
 // A room never waits on a game that's over, for a bot, or for a player who has gone.
 spec fn Room.is_live(self) -> Bool {
@@ -194,8 +209,15 @@ fn Room.spend_allowance(edit self, seat: Int) fails Refused {
 fn Room.show(edit self, seat: Seat, screen: Screen) {
   claim old @game is some(current)
     and has_told(old self, self, seat, draw(current.view(seat), (old self).names(), screen))
+  claim @last_boards
+    == if screen is :board {
+      (old @last_boards).with_item_at(seat, @playing().cells())
+    } else {
+      old @last_boards
+    }
 
   @tell(seat, draw(@playing().view(seat), @names(), screen))
+  if screen is :board { @last_boards[seat] = @playing().cells() }
 }
 
 fn draw(seen: View, names: [Text], screen: Screen) -> Text {
@@ -609,7 +631,7 @@ fn Room.play(edit self, seat: Seat, action: Action) -> Bool fails Refusal {
 // Everyone is shown the board when a round begins, and a player is also shown it when they're
 // awaited.
 fn Room.move_on(edit self, has_new_round: Bool) {
-  claim @is_live()
+  claim @is_live() and @are_boards_current()
   claim if @game is none { last Game.is_over returned true }
   claim if @game is not none { last Clock.monotonic returned now and @waiting_since == now }
 
@@ -653,6 +675,8 @@ fn Room.bot_action(self, seat: Seat) -> Action {
 }
 
 fn Room.wait_for(edit self, awaited: Seat, shows_everyone: Bool) {
+  claim @are_boards_current()
+
   @waiting_since = Clock.monotonic()
   for seat in 0..@players.size {
     if shows_everyone or seat == awaited { @show(Seat(seat), :board) }

@@ -407,3 +407,45 @@ test "a player who waits is sent no board if no bird has moved" {
   notices = room.type_line(ann, each("pass", "swap A5 B6"))
   expect board_count(sent_to(ann, notices)) == 0 and board_count(sent_to(bob, notices)) == 1
 }
+
+// The part of a board that has the round, the birds and the spots.
+fn map_in(screen: Str) -> Text { screen.cut_text("Warmth, and").0 }
+
+test "in any game, each player's last board has the spots as they are, and none is sent needlessly" (
+  player_count: PlayerCount,
+  seed: u32,
+) {
+  var rng = random.new(seed)
+  people = rng.between(1, player_count)
+  var room = started(player_count, people), maps = List.filled(people, Text())
+  var notices = room.take_notices(), has_moved_on = true
+  while room.game is not none and not room.is_finished() {
+    current = copy room.playing()
+    awaited = current.awaited()
+    for seat in 0..people {
+      :here(client) = room.players[seat].presence else {
+        maps[seat] = ""
+        continue
+      }
+
+      map = map_in(board.show(current.view(Seat(seat)), room.names()))
+      own = notices.filter(notice => notice.to == client).map(notice => copy notice.text)
+      is_due = maps[seat] != map or (has_moved_on and seat == awaited)
+      expect own.count(text => board_count(text) > 0) == if is_due { 1 } else { 0 }
+      if is_due { expect map_in(own[own.size - 2]) == map }
+      maps[seat] = map
+    }
+
+    someone = rng.below(people)
+    match (rng.below(100), room.players[someone].presence, room.players[awaited].presence) {
+      (0, :here(client), _) => room.leave(client)
+      (1..=5, :here(_) | :away, _) => room.come_or_go(someone)
+      (10.., _, :here(client)) =>
+        room.notices = room.type_line(client, random_move(current.view(awaited), edit rng))
+      else => if not room.is_deserted() { room.keep_time(room.waiting_since + 2m, 2m) }
+    }
+
+    notices = room.take_notices()
+    has_moved_on = room.game != current
+  }
+}

@@ -21,6 +21,8 @@
 12. Trying changes nothing in the game, and uses up no turn.
 13. One agreement, sent twice or too late, never becomes an offer of mine without a warning. That
     covers the last offer or counter that was put to me, until my next turn is over.
+14. Whenever the game is waiting, the spots that `try`, `moves` and `move` use are those on the last
+    board that I was sent.
 
 ## Other rules that a player would notice
 The game's own rules, with their numbers, are what the `rules` command prints (src/help.stet).
@@ -89,6 +91,9 @@ SPEC.md and the ticket for fish left these open, and the owner has settled each 
 - Each round begins one seat further on. With two players, that gives each two turns running.
 - The storm's strength follows the same course in every game. Its direction is random, and changes
   by at most a sixth of a circle in a round. Players see one round ahead.
+- Whenever the game stops to wait, a connected player gets one board if a round has begun, if they're
+  awaited, or if their last board no longer has the birds where they stand. It comes before the prompt
+  or the `Waiting for` line.
 - A bird can't shuffle into a hollow that the huddle encloses.
 - There's no `yes`. Agreeing names the whole deal, so that a late answer can't accept another.
 - Players who tie share the win, and nobody wins with no points.

@@ -45,6 +45,7 @@ You'll see something like this:
 A1 is about to lose 12 of its 31 warmth. `move A1 7` shuffles it around to the lee, and `moves A1`
 compares the spots. `swap A3 B3` asks for the middle, which you get only if B3's owner types
 `swap B3 A3`. Use `say` to plead or bluff. `help` lists the commands, and `rules` explains the rest.
+A shuffle can renumber the spots, so you're sent a new board whenever the birds have moved.
 
 `try A1 7` shows whom that shuffle would leave in the wind, before you make it:
 
@@ -123,6 +124,8 @@ Of the server around them (room.stet, code.stet, lobby.stet, talk.stet and main.
   agreement. While it's on record, that line isn't played as an offer. It gets a warning instead, which
   goes to them alone, and clears the record but changes nothing else. Otherwise only their own next
   move, their time running out or a new game changes the record, so rejoining doesn't.
+- While a game waits, the birds stand where they did on the last board that was addressed to each
+  connected player. That a board numbers its spots as the commands do is only tested.
 - A room never waits for a bot, or for a player who has left.
 - While anyone is connected, the clock restarts after each move, offer, counter or answer, and at no
   other time. Once the server finds that a player's time is up, it passes or refuses for them, and

@@ -678,7 +678,7 @@ test "birds and fish change over when the other owner names the same deal" with 
 
     after = send("bob", "swap {b} {a} GET 3")
     news = "bob agrees, and {a} and {b} change places.\nann pays bob 3 fish.\n"
-    expect after.starts_with(news) and receive("ann") == news + "Waiting for bob.\n"
+    expect after.starts_with(news) and receive("ann") == news + send("ann", "look")
     expect place_of(a, after) == place_of(b, before) and after.contains("Your turn")
     expect fish_in(after) == "Fish: ann 7, bob 13"
     expect send("ann", "score")
@@ -769,7 +769,9 @@ test "a counter replaces the offer, and is shown again to a player who rejoins" 
     close("ann")
     line = agreeing_line(send("new", "ann\n{rejoin_line(before)}"))
     expect line == "swap {a} {b} pay 5"
-    expect send("new", line).ends_with("ann pays bob 5 fish.\nWaiting for bob.\n")
+    (reply, looked) = (send("new", line), send("new", "look"))
+    expect reply.ends_with("ann pays bob 5 fish.\n" + looked)
+    expect looked.ends_with("\nWaiting for bob.\n")
     after = receive("bob")
     expect place_of(a, after) == place_of(b, before) and fish_in(after) == "Fish: ann 5, bob 15"
   })
@@ -969,7 +971,8 @@ test "a player who neither moved nor is awaited is sent a board if a bird has mo
     }
 
     expect receive("cy").cut('\n').1 == send("cy", "look")
+    _ = receive("ann")
     _ = send("bob", "pass")
-    expect receive("ann").ends_with("\nbob stands still.\nWaiting for cy.\n")
+    expect receive("ann") == "bob stands still.\nWaiting for cy.\n"
   })
 }

@@ -209,12 +209,11 @@ fn Room.spend_allowance(edit self, seat: Int) fails Refused {
 fn Room.show(edit self, seat: Seat, screen: Screen) {
   claim old @game is some(current)
     and has_told(old self, self, seat, draw(current.view(seat), (old self).names(), screen))
-  claim @last_boards
-    == if screen is :board {
-      (old @last_boards).with_item_at(seat, @playing().cells())
-    } else {
-      old @last_boards
-    }
+  claim if screen is :board and @game is some(current) {
+    @last_boards == (old @last_boards).with_item_at(seat, current.cells())
+  } else {
+    @last_boards == old @last_boards
+  }
 
   @tell(seat, draw(@playing().view(seat), @names(), screen))
   if screen is :board { @last_boards[seat] = @playing().cells() }
@@ -628,8 +627,8 @@ fn Room.play(edit self, seat: Seat, action: Action) -> Bool fails Refusal {
 }
 
 // Plays for the bots and for those who have gone, until a person has to act or the game ends.
-// Everyone is shown the board when a round begins, and a player is also shown it when they're
-// awaited.
+// Everyone is shown the board when a round begins. A player is also shown it when they're awaited,
+// or if the birds are no longer where their last one has them.
 fn Room.move_on(edit self, has_new_round: Bool) {
   claim @is_live() and @are_boards_current()
   claim if @game is none { last Game.is_over returned true }
@@ -679,9 +678,16 @@ fn Room.wait_for(edit self, awaited: Seat, shows_everyone: Bool) {
 
   @waiting_since = Clock.monotonic()
   for seat in 0..@players.size {
-    if shows_everyone or seat == awaited { @show(Seat(seat), :board) }
+    if shows_everyone or seat == awaited or @has_stale_board(Seat(seat)) {
+      @show(Seat(seat), :board)
+    }
+
     @prompt(Seat(seat))
   }
+}
+
+fn Room.has_stale_board(self, seat: Seat) -> Bool {
+  @players[seat].presence is :here(_) and @last_boards[seat] != @playing().cells()
 }
 
 fn Room.prompt(edit self, seat: Seat) {

@@ -26,6 +26,8 @@ fn room_with(warmths: [(Str, Int)] = []) -> Room {
     Player { name: "bob", presence: :here(bob) },
   ]
   room.game = game_for_two(drawn(opening), all)
+  room.move_on(has_new_round: true)
+  _ = room.take_notices()
   room
 }
 

@@ -1,6 +1,6 @@
 import clock { FakeRandom }
 import random
-import ./drawings { block, drawn }
+import ./drawings { block, drawn, opening }
 import ./game { PlayerCount }
 import ./view { SeenBird }
 import ./weather { Wind }
@@ -167,4 +167,48 @@ test "a bot never asks for a swap in two rounds running" (seed: u32) {
       asked_in.push(seen.round)
     }
   }
+}
+
+// The bot has B1 to B6, which are birds 6 to 11, in the last round's gale from the west.
+fn last_round(warmths: [Size]) -> View {
+  View {
+    seat: 1,
+    player_count: 2,
+    huddle: drawn(opening),
+    birds: List.filled_by(12, id => SeenBird {
+      owner: id / 6,
+      has_egg: id < 6 or warmths[id - 6] > 0,
+      turns_in_the_wind: 0,
+      warmth: if id < 6 { none } else { warmths[id - 6] },
+    }),
+    fish: [10, 10],
+    round: 11,
+    forecast: [Wind { from: :west, strength: :gale }],
+    offer: none,
+  }
+}
+
+test "a bot doesn't give up an egg that would last, for one that's lost either way" {
+  var seen = last_round([8, 0, 0, 0, 0, 2])
+  expect seen.coming_loss(6) == 2 and seen.coming_loss(11) == 11
+  match choose(seen) {
+    :shuffle(bird, to) => _ = seen.huddle.shuffle(bird, to)
+    :swap(mine, other, _) => seen.huddle.swap(mine, other)
+    else => {}
+  }
+
+  expect seen.coming_loss(6) < 8 or seen.coming_loss(11) < 2
+}
+
+test "a bot offers no fish for a place where the egg is lost anyway" {
+  seen = last_round([4, 4, 4, 10, 4, 6])
+  expect seen.coming_loss(4) == 8
+  if choose(seen) is :swap(11, 4, price) { expect price == 0 }
+}
+
+test "a bot agrees to pay only for a place where the egg lasts the round" {
+  (warmth, reply) =
+    each((Size(6), Action.counter(11, 4, 0)), (8, :counter(11, 4, 0)), (9, :swap(11, 4, 2)))
+  offer = Offer { asker: 4, asked: 11, price: -2 }
+  expect choose(View { ..last_round([4, 4, 4, 10, 4, warmth]), offer }) == reply
 }

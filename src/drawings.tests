@@ -25,3 +25,11 @@ pub const block = """
     3 e f g h
        i j k l 4
     """
+
+// For two players, A1 to A6 are a to f, and B1 to B6 are g to l. The margin puts B1 on bare ice.
+pub const opening = """
+          d b k
+         l g h i
+          e a c
+           f j
+  """

@@ -1,19 +1,11 @@
 // These tests put a room in a known position, which a whole server's random deal doesn't allow.
 import tasks
 import ./command
-import ./drawings { drawn }
+import ./drawings { drawn, opening }
 import ./game { game_for_two }
 
 const ann = ClientId(1)
 const bob = ClientId(2)
-
-// Ann's birds are a to f, and bob's are g to l. The margin puts B1 on bare ice.
-const opening = """
-          d b k
-         l g h i
-          e a c
-           f j
-  """
 
 // It's ann's turn in round 1, with a breeze from the west. A bird has 41 warmth unless it's listed.
 fn room_with(warmths: [(Str, Int)] = []) -> Room {

@@ -1,5 +1,6 @@
 // A computer player. It sees only what a person in its seat would, and looks one round ahead.
 import ./game { Action, Offer, Price }
+import ./hex { Cell }
 import ./huddle { BirdId, Huddle, bird_count }
 import ./score
 import ./view { View }
@@ -13,8 +14,9 @@ data Plan { action: Action, worry: Int }
 
 // Call this only when the bot's seat is awaited.
 pub fn choose(seen: View) -> Action {
-  require seen.birds.size == bird_count and seen.forecast.size > 0
+  require seen.birds.size == bird_count and seen.forecast.size > 0 and seen.round < round_count
   claim is_prudent(seen, result)
+  claim minds_its_eggs(seen, result)
   claim if seen.offer is some(offer) { result == answer(seen, offer) }
 
   if seen.offer is some(offer) { return answer(seen, offer) }
@@ -23,6 +25,7 @@ pub fn choose(seen: View) -> Action {
   var plans: List<Plan> = [Plan { action: :pass, worry: worry_now }]
   for bird in seen.flock(seen.seat) {
     invariant every plan in plans { is_prudent(seen, plan.action) }
+    invariant every plan in plans { minds_its_eggs(seen, plan.action) }
 
     for to in seen.huddle.destinations(bird) {
       var after = seen.huddle
@@ -57,6 +60,42 @@ spec fn is_prudent(seen: View, action: Action) -> Bool {
   here = weather.loss_by_the_rules(seen.huddle, seen.huddle.cells[mine], seen.forecast[0])
   there = weather.loss_by_the_rules(seen.huddle, seen.huddle.cells[other], seen.forecast[0])
   there <= here or price < 0
+}
+
+// A move of its own leaves no fewer of a bot's eggs set to last the round than passing would. A
+// deal never costs an egg that would last, and it pays only for a place where the egg does last.
+spec fn minds_its_eggs(seen: View, action: Action) -> Bool {
+  if seen.birds.size != bird_count { return false }
+  cells = seen.huddle.cells
+  match action {
+    :shuffle(bird, to) => keeps_as_many(seen, cells.with_item_at(bird, to))
+    :swap(a, b, 0) if seen.birds[b].owner == seen.seat and seen.offer is none =>
+      keeps_as_many(seen, cells.with_item_at(a, cells[b]).with_item_at(b, cells[a]))
+    :swap(mine, other, price) | :counter(mine, other, price) => lasts_in(
+      seen, seen.huddle, mine, other,
+    ) or (price <= 0 and not (seen.birds[mine].has_egg and lasts_in(seen, seen.huddle, mine, mine)))
+    :decline | :pass => true
+  }
+}
+
+spec fn keeps_as_many(seen: View, cells: [Cell]) -> Bool {
+  any stood: Huddle {
+    stood.cells == cells
+      and stood.drift == seen.huddle.drift
+      and count_lasting(seen, stood) >= count_lasting(seen, seen.huddle)
+  }
+}
+
+spec fn count_lasting(seen: View, stood: Huddle) -> Int {
+  range_list(0, bird_count).count(bird => lasts_in(seen, stood, bird, bird))
+}
+
+// The bird is the bot's, and would have warmth left after this round in the place of `holder`.
+spec fn lasts_in(seen: View, stood: Huddle, bird: Int, holder: Int) -> Bool {
+  seen.birds.get(bird)?.warmth is some(warmth)
+    and stood.cells.get(holder) is some(cell)
+    and seen.forecast.first() is some(wind)
+    and warmth > weather.loss_by_the_rules(stood, cell, wind)
 }
 
 // A bot doesn't remember being refused. So as not to pester, it asks only in every other round, and

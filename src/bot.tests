@@ -1,7 +1,7 @@
 import clock { FakeRandom }
 import random
 import ./drawings { block, drawn, opening }
-import ./game { PlayerCount }
+import ./game { Game, PlayerCount }
 import ./view { SeenBird }
 import ./weather { Wind }
 
@@ -211,4 +211,38 @@ test "a bot agrees to pay only for a place where the egg lasts the round" {
     each((Size(6), Action.counter(11, 4, 0)), (8, :counter(11, 4, 0)), (9, :swap(11, 4, 2)))
   offer = Offer { asker: 4, asked: 11, price: -2 }
   expect choose(View { ..last_round([4, 4, 4, 10, 4, warmth]), offer }) == reply
+}
+
+// Makes the move, has any offer agreed to, and has everyone stand still until the wind blows.
+fn after_round(take played: Game, action: Action) -> View {
+  seat = played.awaited()
+  var gust = played.play(seat, action).gust
+  while gust is none {
+    gust = played.play(played.awaited(), played.agreement() else :pass).gust
+  }
+
+  played.view(seat)
+}
+
+fn own_eggs(seen: View) -> Int {
+  seen.flock(seen.seat).count(bird => seen.birds[bird].has_egg)
+}
+
+test "once the wind has blown, no bot's move has cost it eggs, and it has paid for no lost one" (
+  seed: u32,
+  player_count: PlayerCount,
+) {
+  var rng = random.new(seed)
+  var played = game.deal(player_count, edit rng)
+  while not played.is_over() {
+    seat = played.awaited()
+    action = choose(played.view(seat))
+    after = after_round(played, action)
+    expect own_eggs(after) >= own_eggs(after_round(played, played.default_action()))
+    if action is :swap(mine, _, price) | :counter(mine, _, price) and price > 0 {
+      expect after.birds[mine].has_egg
+    }
+
+    _ = played.play(seat, action)
+  }
 }

@@ -23,6 +23,7 @@
     covers the last offer or counter that was put to me, until my next turn is over.
 14. Whenever the game is waiting, the spots that `try`, `moves` and `move` use are those on the last
     board that I was sent.
+15. No bot's own shuffle or swap leaves fewer of its eggs set to last the round than passing would.
 
 ## Other rules that a player would notice
 The game's own rules, with their numbers, are what the `rules` command prints (src/help.stet).
@@ -63,7 +64,9 @@ SPEC.md and the ticket for fish left these open, and the owner has settled each 
 - Unless it's paid, a bot never agrees to a swap that raises the coming loss of its own bird with an
   egg. It names a price if it can spare the warmth and the asker can pay.
 - A bot that would accept a deal also accepts the same swap at a better price.
-- A bot offers fish to shelter an egg that's in danger, and never pays for a bird with no egg.
+- A bot offers fish to shelter an egg that's in danger, and never pays for a bird with no egg. Nor
+  does it offer, counter or agree to pay for a place where that bird would still run out of warmth
+  this round. It may take such a place for nothing.
 - A bot prices a swap at a fish for each 2 warmth, rounded up, or all that the payer has if that's
   less. That's what it asks for shelter, and what it offers, or pays at most, for an egg in danger.
   It asks nothing for a swap that leaves its bird no colder, or if that bird has no egg.

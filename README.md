@@ -108,6 +108,9 @@ Of `try` (trial.stet and room.stet):
 Of the bots' choices (bot.stet):
 - Unless it's paid, a bot never offers or accepts a deal that leaves its own egg colder this round.
   It never pays to swap a bird of its own that has no egg.
+- Nothing that a bot chooses leaves fewer of its eggs set to last the round than passing or refusing
+  would, if nobody else moved.
+- It offers, counters or agrees to pay only for a place where that bird's egg would last the round.
 - If it would accept an offer or a counter, it would accept either at a better price.
 
 Of the server around them (room.stet, code.stet, lobby.stet, talk.stet and main.stet):

@@ -21,7 +21,7 @@ pub fn choose(seen: View) -> Action {
 
   if seen.offer is some(offer) { return answer(seen, offer) }
 
-  worry_now = worry(seen, seen.huddle)
+  (worry_now, eggs_now) = (worry(seen, seen.huddle), eggs_set_to_last(seen, seen.huddle))
   var plans: List<Plan> = [Plan { action: :pass, worry: worry_now }]
   for bird in seen.flock(seen.seat) {
     invariant every plan in plans { is_prudent(seen, plan.action) }
@@ -30,6 +30,7 @@ pub fn choose(seen: View) -> Action {
     for to in seen.huddle.destinations(bird) {
       var after = seen.huddle
       _ = after.shuffle(bird, to) catch _ { panic("a bird can reach its destinations") }
+      if eggs_set_to_last(seen, after) < eggs_now { continue }
       plans.push(Plan { action: :shuffle(bird, to), worry: worry(seen, after) })
     }
 
@@ -38,11 +39,13 @@ pub fn choose(seen: View) -> Action {
       is_sure = seen.birds[other].owner == seen.seat
       if not is_sure and not would_ask(seen, bird) { continue }
       price = if is_sure { 0 } else { price_limit(seen, bird, other) else continue }
+      var after = seen.huddle
+      after.swap(bird, other)
+      if eggs_set_to_last(seen, after) < eggs_now { continue }
 
       // Another owner may well refuse, so only a fifth of the gain counts, or half if it's paid.
-      swapped = worry_after_swap(seen, bird, other)
       odds = if is_sure { 1 } else if price > 0 { 2 } else { 5 }
-      expected = (swapped + (odds - 1) * worry_now) / odds
+      expected = (worry(seen, after) + (odds - 1) * worry_now) / odds
       plans.push(Plan { action: :swap(bird, other, price), worry: expected })
     }
   }
@@ -129,7 +132,7 @@ fn price_limit(seen: View, mine: BirdId, other: BirdId) -> Price? {
   if not seen.birds[mine].has_egg { return 0 }
   (here, there) = (seen.coming_loss(mine), seen.coming_loss(other))
   if there <= here {
-    return if is_short(seen, mine, here) {
+    return if is_short(seen, mine, here) and own_warmth(seen, mine) > there {
       min(worth(here - there), seen.fish[seen.seat])
     } else {
       0
@@ -145,16 +148,29 @@ fn worth(warmth: Int) -> Int { warmth.ceil_div(warmth_per_fish) }
 
 // Whether the bird would run out before the storm ends, with this loss now and the usual one after.
 fn is_short(seen: View, bird: BirdId, loss: Int) -> Bool {
-  warmth = seen.birds[bird].warmth else panic("a player sees their own birds")
-  warmth <= loss + usual_loss * (round_count - seen.round - 1)
+  own_warmth(seen, bird) <= loss + usual_loss * (round_count - seen.round - 1)
+}
+
+fn own_warmth(seen: View, bird: BirdId) -> Int {
+  seen.birds[bird].warmth else panic("a player sees their own birds")
 }
 
 fn warmth_needed(seen: View) -> Int { usual_loss * (round_count - seen.round) }
 
-fn worry_after_swap(seen: View, a: BirdId, b: BirdId) -> Int {
-  var after = seen.huddle
-  after.swap(a, b)
-  worry(seen, after)
+// How many of the bot's own eggs would last this round, if the birds stood this way.
+fn eggs_set_to_last(seen: View, stood: Huddle) -> Int {
+  require seen.birds.size == bird_count and seen.forecast.size > 0
+  claim result == count_lasting(seen, stood)
+
+  var count = 0
+  for bird, cell in stood.cells {
+    if seen.birds[bird].warmth is some(warmth)
+        and warmth > heat_loss(stood, cell, seen.forecast[0]) {
+      count += 1
+    }
+  }
+
+  count
 }
 
 fn worry(seen: View, stood: Huddle) -> Int {

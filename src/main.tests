@@ -976,3 +976,38 @@ test "a player who neither moved nor is awaited is sent a board if a bird has mo
     expect receive("ann") == "bob stands still.\nWaiting for cy.\n"
   })
 }
+
+const greeting = "A TURN IN THE WIND\nWhat is your name?\n"
+
+test "the advice to rejoin works as a first line, and gives the connection that seat's name"
+    with scenarios {
+  with_server(() => {
+    line = rejoin_line(start_trio()[1])
+    close("bob")
+    _ = receive("ann")
+    screen = send("new", each(line, "{line}\r", line.upper_ascii()))
+    expect screen == "{greeting}* bob is back.\n{send("new", "look")}"
+    expect flocks_revealed(screen) == "B" and screen.ends_with("\nWaiting for ann.\n")
+    expect receive("ann") == "* bob is back.\n"
+    expect send("new", "leave\njoin berg").contains("* bob joins. Here: bob.\n")
+  })
+}
+
+test "a first line with a wrong code is told so, and closes the connection" with scenarios {
+  with_server(() => {
+    code = codes_in(start_pair())[0]
+    reply = write_bytes("thief", "rejoin {each("floe {code[1..]}", "berg {code}")}\nlook\n", 1s)
+    expect reply.bytes() == "{greeting}No seat has that code. The game may be over.\n"
+    expect reply.is_closed() and receive("ann") == "" and receive("bob") == ""
+  })
+}
+
+test "a first line that's only part of a rejoin, or another command, is taken as a name"
+    with scenarios {
+  with_server(() => {
+    expect send("a", "rejoin").starts_with("{greeting}Welcome, rejoin.")
+    expect send("b", "quit").starts_with("{greeting}Welcome, quit.")
+    reply = write_bytes("c", "{each("rejoin floe", "rejoin floe 0 0", "join floe")}\n", 1s)
+    expect reply.bytes() == "{greeting}A name is 1 to 16 letters or digits.\n" and reply.is_closed()
+  })
+}

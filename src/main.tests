@@ -1011,3 +1011,38 @@ test "a first line that's only part of a rejoin, or another command, is taken as
     expect reply.bytes() == "{greeting}A name is 1 to 16 letters or digits.\n" and reply.is_closed()
   })
 }
+
+type Stage = opening | offer_standing | cut_off | deserted | has_left | game_over
+
+test "at any stage, for any seat, the advice does as a first line what it does after a name"
+    with scenarios {
+  with_server(() => {
+    (seat, stage) = (each(0..3), each(Stage.all))
+    line = rejoin_line(start_trio()[seat])
+    (name, witness) = (trio[seat], trio[(seat + 1) % 3])
+    match stage {
+      :opening => {}
+      :offer_standing => _ = ask_bob(flock_size: 4, terms: "pay 1")
+      :cut_off => close(name)
+      :deserted => for player in trio { close(player) }
+      :has_left => _ = send(name, "leave")
+      :game_over => for _ in 0..36 { wait(121s) }
+    }
+
+    var replies = List<Text>(), news = List<Text>()
+    for connection in ["named", "unnamed"] {
+      _ = receive(connection)
+      if connection == "named" { _ = send(connection, name) }
+      if stage is not :deserted { _ = receive(witness) }
+      reply = write_bytes(connection, "{line}\n", 1s)
+      replies.push(reply.bytes().utf8_lossy())
+      if stage is not :deserted { news.push(receive(witness)) }
+      expect reply.is_closed() == (stage is :has_left)
+    }
+
+    expect replies[1] == replies[0] and news.first() == news.last()
+    if stage is :has_left { return }
+    expect receive("named") == "You have rejoined on another connection.\n"
+    expect send("unnamed", "leave\njoin berg").contains("* {name} joins. Here: {name}.\n")
+  })
+}

@@ -102,6 +102,9 @@ SPEC.md and the ticket for fish left these open, and the owner has settled each 
 - Players who tie share the win, and nobody wins with no points.
 - A name, for a player or a room, is 1 to 16 letters or digits, and case is ignored. A player's name
   only has to be unique in their room. A bad first line or a wrong rejoin code closes the connection.
+- A first line of `rejoin ROOM CODE` gets the seat back with no welcome, and the connection then has
+  that seat's name. If it's refused for any reason, the client is told why and the connection closes.
+  A connection that gave a name first keeps that name for other rooms.
 - Talk is wrapped at 80 bytes, and each row begins with its speaker's name.
 - Anyone in a room may add a bot or start the game. Nobody can join once it has begun.
 - A player who runs out of time passes, or refuses the offer or counter. One who is cut off gets 15

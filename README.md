@@ -69,6 +69,9 @@ If you agree twice, or just too late, the same `swap` on your next turn gets `Th
 offer it afresh, type it again.` That's only for the last offer or counter that was put to you. Any
 other line that's late or repeated counts as your next turn, if that has begun when it arrives.
 
+If you're cut off, connect again and send the `rejoin` line that you were given as the game began.
+You needn't give your name first.
+
 A bird with no warmth loses its egg. After twelve rounds, each egg is worth 10 points, and each fish
 is worth one if you have an egg. If nine of the twelve eggs survive, you also get a point for each
 turn that your birds took in the wind, so those who stood in front need everyone else's eggs too.

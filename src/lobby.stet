@@ -4,12 +4,13 @@ import shared_state { SharedState, Table, Tx, Visitor }
 import tasks
 import ./command { Command, Name }
 import ./help
-import ./room { Refused, Room }
+import ./room { Refused, Room, Ticket }
 
 pub const max_clients = 1000
 const max_rooms = 2 * max_clients
 const max_rooms_listed = 50
 const max_outbox_size = 64 << 10  // A client that falls further behind than this is disconnected.
+const wrong_code = "No seat has that code. The game may be over."
 const output_added = tasks.Notify.new()
 
 pub shared port Shared = SharedState<Lobby>
@@ -65,14 +66,37 @@ fn Lobby.dismiss(edit self, edit tx: Tx, id: ClientId, text: Str) {
   @clients.at_to_edit(id).outbox.is_last = true
 }
 
-pub fn Lobby.arrive(edit self, edit tx: Tx, name: Name) -> ClientId {
-  claim Int(result) == @arrivals and @arrivals == old @arrivals + 1
-
+fn Lobby.add_client(edit self, name: Name) -> ClientId {
   @arrivals += 1
   id = ClientId(@arrivals)
   @clients.put(id, Client { name })
+  id
+}
+
+pub fn Lobby.arrive(edit self, edit tx: Tx, name: Name) -> ClientId {
+  claim Int(result) == @arrivals and @arrivals == old @arrivals + 1
+
+  id = @add_client(name)
   @tell(edit tx, id, "Welcome, {name}. Type rules to learn the game, or help for the commands.")
   @tell(edit tx, id, "To play, type join and any name for a room, as in: join floe")
+  id
+}
+
+// A client that begins by rejoining has no welcome, and takes its seat's name.
+pub fn Lobby.arrive_by_code(edit self, edit tx: Tx, name: Name, code: Str) -> ClientId
+    fails Refused {
+  claim if succeeds { Int(result) == @arrivals and @arrivals == old @arrivals + 1 }
+  claim before Room.rejoin(room, client, ticket) {
+    Int(client) == old @arrivals + 1
+      and last Room.check_code(checked, guess) returned found
+      and guess == code
+      and found == ticket
+      and identical(checked, room)
+  }
+
+  ticket = @rooms.get(name)?.check_code(code) else fail Refused { reason: wrong_code }
+  id = @add_client(ticket.name)
+  @take_seat(edit tx, id, name, ticket)
   id
 }
 
@@ -177,9 +201,11 @@ fn Lobby.open_room(edit self, name: Name) {
 
 fn Lobby.rejoin(edit self, edit tx: Tx, id: ClientId, name: Name, code: Str) fails Refused {
   @check_is_free(id)
-  ticket = @rooms.get(name)?.check_code(code)
-    else return @dismiss(edit tx, id, "No seat has that code. The game may be over.")
+  ticket = @rooms.get(name)?.check_code(code) else return @dismiss(edit tx, id, wrong_code)
+  @take_seat(edit tx, id, name, ticket)
+}
 
+fn Lobby.take_seat(edit self, edit tx: Tx, id: ClientId, name: Name, ticket: Ticket) fails Refused {
   @change_room(edit tx, name, (edit room) => room.rejoin(id, ticket))
   @clients.at_to_edit(id).room = name
 

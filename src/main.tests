@@ -1026,7 +1026,7 @@ test "at any stage, for any seat, the advice does as a first line what it does a
       :cut_off => close(name)
       :deserted => for player in trio { close(player) }
       :has_left => _ = send(name, "leave")
-      :game_over => for _ in 0..36 { wait(121s) }
+      :game_over => for turn in 0..36 { _ = send(trio[(turn / 3 + turn % 3) % 3], "pass") }
     }
 
     var replies = List<Text>(), news = List<Text>()
@@ -1044,5 +1044,32 @@ test "at any stage, for any seat, the advice does as a first line what it does a
     if stage is :has_left { return }
     expect receive("named") == "You have rejoined on another connection.\n"
     expect send("unnamed", "leave\njoin berg").contains("* {name} joins. Here: {name}.\n")
+  })
+}
+
+test "a first line that rejoins too fast is told so and closed, and the seat keeps its holder"
+    with scenarios {
+  with_server(() => {
+    line = rejoin_line(start_pair())
+    _ = send("ann", "say brr\n".repeat(45))
+    replies = tasks.map_index(30, i => write_bytes("new{i}", "{line}\n", 1s))
+    refused = replies.filter(reply => not reply.bytes().contains("* ann is back."))
+    expect refused.size > 0
+    for reply in refused {
+      expect reply.bytes() == "{greeting}That's too fast for this room. Try again in a moment.\n"
+      expect reply.is_closed()
+    }
+
+    expect not receive("bob").contains("lost their connection")
+  })
+}
+
+test "of several connections whose first lines rejoin at once, one ends up with the seat"
+    with scenarios {
+  with_server(() => {
+    line = rejoin_line(start_pair())
+    _ = simulate(only: [], () => tasks.map_index(3, i => send("new{i}", line)))
+    expect receive("ann") == "You have rejoined on another connection.\n"
+    expect ["new0", "new1", "new2"].count(name => send(name, "say hi").contains("<ann> hi")) == 1
   })
 }

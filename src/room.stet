@@ -311,8 +311,9 @@ fn Room.set_presence(edit self, seat: Seat, presence: Presence) {
   if @is_deserted() != was_deserted { @waiting_since = Clock.monotonic() }
 }
 
-// Only the right code makes one of these. `holder` is the connection that has the seat now.
-pub check Ticket { seat: Seat, pub holder: ClientId? }
+// Only the right code makes one of these. `name` is the seat's, and `holder` is the connection that
+// has it now.
+pub check Ticket { seat: Seat, pub name: Name, pub holder: ClientId? }
 
 spec fn has_code(player: Player, guess: Str) -> Bool {
   player.code is some(own) and own.matches(guess)
@@ -329,6 +330,7 @@ pub fn Room.check_code(self, guess: Str) -> Ticket? {
   seat = try @players.find_where(player => player.code is some(own) and own.matches(guess))
   Ticket {
     seat: Seat(seat),
+    name: Name(@players[seat].name),
     holder: if @players[seat].presence is :here(client) { client } else { none },
   }
 }

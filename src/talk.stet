@@ -7,6 +7,7 @@ import server/listener
 import ./command
 import ./game { max_players }
 import ./lobby { ClientId, Lobby, Shared }
+import ./room { Refused }
 
 const max_line_size = 256
 const time_for_name = 1m
@@ -32,8 +33,8 @@ fn disconnect(id: ClientId) {
 
 pub fn handle_connection(edit connection: listener.Connection, turn_time: Duration) {
   // A connection acts as the client that it arrived as, and takes only that client's outbox.
-  claim before Lobby.run(_, _, id, _) { Lobby.arrive returned id }
-  claim before Lobby.take_outbox(_, id) { Lobby.arrive returned id }
+  claim before Lobby.run(_, _, id, _) { has_arrived_as(id) }
+  claim before Lobby.take_outbox(_, id) { has_arrived_as(id) }
 
   // It handles only the line that has just arrived, and only once.
   claim before handle_line(_, line) {
@@ -48,9 +49,11 @@ pub fn handle_connection(edit connection: listener.Connection, turn_time: Durati
   first_line = tasks.limit_waits(time_for_name, () => connection.read_line(max_line_size))
 
   // A bad first line closes the connection, since the client may be speaking some other protocol.
-  name = command.parse_name(first_line.utf8_lossy().trim())
-    else return connection.send("A name is 1 to {command.max_name_size} letters or digits.\n")
-  session = Session { id: shared_state.change(Shared, (state, tx) => state.arrive(edit tx, name)) }
+  session = Session {
+    id: arrive(first_line.utf8_lossy()) catch refused {
+      return connection.send("{refused.reason}\n")
+    },
+  }
 
   connection.idle_timeout = silence_allowed(turn_time)
   var allowance = Bucket.full(pace, Clock.monotonic())
@@ -68,6 +71,21 @@ pub fn handle_connection(edit connection: listener.Connection, turn_time: Durati
 
     handle_line(session.id, line)
   }
+}
+
+spec fn has_arrived_as(id: ClientId) -> Bool {
+  Lobby.arrive returned id or Lobby.arrive_by_code returned id
+}
+
+// The first line is a name, or the `rejoin` that a player was told to come back with.
+fn arrive(first_line: Str) -> ClientId fails Refused {
+  if command.parse(first_line) is some(:rejoin(room, code)) {
+    return shared_state.change(Shared, (state, tx) => state.arrive_by_code(edit tx, room, code))
+  }
+
+  name = command.parse_name(first_line.trim())
+    else fail Refused { reason: "A name is 1 to {command.max_name_size} letters or digits." }
+  shared_state.change(Shared, (state, tx) => state.arrive(edit tx, name))
 }
 
 // A player may be waiting for friends, or for nearly two rounds, in which each turn may wait for

@@ -443,3 +443,15 @@ test "in any game, each player's last board has the spots as they are, and none 
     has_moved_on = room.game != current
   }
 }
+
+test "moves lists the spots of a bird with no egg, and gives it no losses" {
+  room = room_with([("A4", 0), ("A1", 0)])
+  client = each(ann, bob)
+  expect room.ask(client, "moves A4") == """
+    A4 has no egg, and loses nothing anywhere. It can reach these spots:
+      2 3 4 5 6 7 8 9 10 11 12 13 14 15
+    To see who else it affects: try A4 SPOT
+    """
+  expect room.ask(client, "moves A1") == "A1 can't shuffle: it's hemmed in."
+  expect room.ask(client, "moves A2").starts_with("A2 loses 3 where it stands. It would lose\n")
+}

@@ -455,3 +455,47 @@ test "moves lists the spots of a bird with no egg, and gives it no losses" {
   expect room.ask(client, "moves A1") == "A1 can't shuffle: it's hemmed in."
   expect room.ask(client, "moves A2").starts_with("A2 loses 3 where it stands. It would lose\n")
 }
+
+// Whether the screen has a figure for this bird's loss, as in "A1 loses 4", "A1 would lose 4",
+// "A1 60-4" or "A1-4".
+fn gives_loss(screen: Str, name: Str) -> Bool {
+  screen.split_text(name).list()[1..].any(rest => {
+    match rest.words().list() {
+      ["loses", figure, ..] | ["would", "lose", figure, ..] => figure[0].is_digit()
+      [entry, ..] => entry.has('-') and entry[entry.size - 1].is_digit()
+      [] => false
+    }
+  })
+}
+
+test "no screen gives a loss for a bird with no egg, and moves has just the spots that it can reach" (
+  has_eggs: [Bool; 12],
+  seed: u32,
+) {
+  var rng = random.new(seed), room = room_with()
+  room.game =
+    game_for_two(drawn(opening), has_eggs.map(has_egg => Size(if has_egg { 41 } else { 0 })))
+  for _ in 0..30 {
+    seen = (room.game else break).view(room.playing().awaited())
+    bird = BirdId(rng.below(12))
+    (name, asker) = (board.bird_name(seen, bird), [ann, bob][rng.below(2)])
+    listing = room.ask(asker, "moves {name}")
+    tries = List.filled_by(seen.huddle.rim().size, at => room.ask(asker, "try {name} {at + 1}"))
+    reachable =
+      List.filled_by(tries.size, at => at + 1).filter(spot => tries[spot - 1].starts_with("If"))
+    if not reachable.is_empty() {
+      expect gives_loss(listing, name) == seen.birds[bird].has_egg
+      if not seen.birds[bird].has_egg {
+        expect listing.lines()[1] == "  {reachable.map(spot => "{spot}").join(" ")}"
+      }
+    }
+
+    played = room.type_line([ann, bob][seen.seat], random_move(seen, edit rng))
+    screens = "{tries.join("\n")}\n{sent_to(asker, played)}"
+    for other in 0..12 {
+      if not seen.birds[other].has_egg {
+        expect not gives_loss(screens, board.bird_name(seen, other))
+      }
+    }
+  }
+}

@@ -87,6 +87,8 @@ SPEC.md and the ticket for fish left these open, and the owner has settled each 
 - If there's no such bird or spot, or the bird can't get there, I'm given the reason that `move`
   would give its owner on their turn.
 - `moves` ends any list of spots with a line that points to `try`, for that bird.
+- For a bird with no egg, whoever owns it, `moves` says that it loses nothing, and lists its spots in
+  rising order. If it can't shuffle, the answer is the same as for any bird.
 
 ### The rest
 - There are always twelve birds, shared equally. Every flock has the same total warmth, and each

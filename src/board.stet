@@ -128,7 +128,7 @@ fn bird_entry(seen: View, bird: BirdId) -> Text {
   "{name} {warmth.pad_start(2)}-{seen.coming_loss(bird)}"
 }
 
-// Lists where a bird could shuffle to, with what it would lose there, from the warmest spot down.
+// Lists where a bird could shuffle to.
 pub fn moves(seen: View, bird: BirdId) -> Text {
   name = bird_name(seen, bird)
   if not seen.huddle.can_spare(bird) { return "{name} can't shuffle: the huddle would split." }
@@ -143,12 +143,24 @@ pub fn moves(seen: View, bird: BirdId) -> Text {
     spots.push((heat_loss(after, cell, seen.forecast[0]), at + 1))
   }
 
+  listing = if seen.birds[bird].has_egg {
+    "{name} loses {seen.coming_loss(bird)} where it stands. It would lose{rows_by_loss(spots)}"
+  } else {
+    numbers = spots.map(spot => "{spot.1}").join(" ")
+    "{name} has no egg, and loses nothing anywhere. It can reach these spots:\n  {numbers}"
+  }
+
+  listing + "\nTo see who else it affects: try {name} SPOT"
+}
+
+// Each spot is a loss and a number. The rows go from the warmest down.
+fn rows_by_loss(take spots: List<(Int, Int)>) -> Text {
   spots.sort()
-  var text = "{name} loses {seen.coming_loss(bird)} where it stands. It would lose"
+  var text = ""
   for equals in spots.chunks_by(spot => spot.0) {
     loss = "{equals[0].0}".pad_start(4)
     text.add("\n{loss} at spot {equals.map(spot => "{spot.1}").join(" or ")}")
   }
 
-  text + "\nTo see who else it affects: try {name} SPOT"
+  text
 }

@@ -408,7 +408,6 @@ fn Room.take_move(edit self, client: ClientId, move: Move) fails Refused {
       and reader == client
       and typed == move
       and meant == action
-      and not (old self).reopens_deal(seat, action)
   }
 
   claim Room.play_own.calls.size <= 1
@@ -424,6 +423,11 @@ fn Room.take_move(edit self, client: ClientId, move: Move) fails Refused {
         and @closed_deals[seat] is none
         and identical(self, Room { ..old self, notices: @notices, closed_deals: @closed_deals })
     }
+  }
+
+  // Agreeing to an offer that's standing is never warned of, and is on record afterward.
+  claim if succeeds and old @game is some(was) and last Room.action_for returned action {
+    was.agreement() != action or @closed_deals[was.awaited()] == action
   }
 
   claim every seat in 0..max_players {
@@ -587,11 +591,19 @@ pub fn Room.keep_time(edit self, now: MonotonicTime, turn_time: Duration) {
 
 // Makes a move that a person typed.
 fn Room.play_own(edit self, seat: Seat, action: Action) -> Bool fails Refused {
+  proved require not @reopens_deal(seat, action)
   claim before Game.play(_, actor, played) {
     actor == seat and played == action and not Game.play called
   }
 
   claim if succeeds { Game.play returned _ }
+
+  // Nobody is put a new offer in the words of its sender's closed deal.
+  claim every Game.play returned outcome {
+    if outcome.deed is :asked(offer) and not offer.is_counter {
+      (old @closed_deals)[seat] != :swap(offer.asker, offer.asked, offer.price)
+    }
+  }
 
   // An agreement is recorded, and any other move clears the record.
   claim if succeeds {

@@ -74,9 +74,10 @@ spec fn minds_its_eggs(seen: View, action: Action) -> Bool {
     :shuffle(bird, to) => keeps_as_many(seen, cells.with_item_at(bird, to))
     :swap(a, b, 0) if seen.birds[b].owner == seen.seat and seen.offer is none =>
       keeps_as_many(seen, cells.with_item_at(a, cells[b]).with_item_at(b, cells[a]))
-    :swap(mine, other, price) | :counter(mine, other, price) => lasts_in(
-      seen, seen.huddle, mine, other,
-    ) or (price <= 0 and not (seen.birds[mine].has_egg and lasts_in(seen, seen.huddle, mine, mine)))
+    :swap(mine, other, price) | :counter(mine, other, price) => {
+      lasts_here = seen.birds[mine].has_egg and lasts_in(seen, seen.huddle, mine, mine)
+      lasts_in(seen, seen.huddle, mine, other) or (price <= 0 and not lasts_here)
+    }
     :decline | :pass => true
   }
 }

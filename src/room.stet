@@ -96,12 +96,12 @@ pub type Room {
       or (last Clock.monotonic returned now and @waiting_since == now)
   }
 
-  // Nothing else, such as rejoining or a bot's move, makes the room forget a deal.
+  // Only these change the closed deals, so rejoining doesn't, and nor does a bot's move.
   claim every method except [run, start, take_move, play_own, warn_of_closed_deal, keep_time] {
     @closed_deals == old @closed_deals
   }
 
-  // The helpers that are left out here are private, and their callers go on to `move_on`.
+  // The helpers that these two leave out are private, and their callers go on to `move_on`.
   claim every method except [set_presence, play, play_own, play_for] {
     if (old self).is_live() { @is_live() }
   }

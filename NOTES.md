@@ -1,9 +1,10 @@
 # Notes
 
 ## Open questions about the spec
-- **Should `try` warn about other players' eggs?** Its ticket asks for a warning on any bird's row,
-  but that would tell me how much warmth another player's bird has, which rule 1 forbids. So it
-  warns me only about my own birds. Warning about the rest would mean giving up that rule.
+- **May a bot's payment narrow its warmth to one value?** It pays only for an egg that's in danger
+  and would last in the new place. In the last round, its warmth then lies between the two losses,
+  which may be 1 apart. This is taken as working reserves out, which is fair play, and not as being
+  told them, which rules 1 and 10 forbid.
 
 ## Rules that must always hold
 1. Nobody but me is told how much warmth my birds have.
@@ -29,7 +30,7 @@
 The game's own rules, with their numbers, are what the `rules` command prints (src/help.stet).
 
 ### Settled questions
-SPEC.md and the ticket for fish left these open, and the owner has settled each as it was built.
+SPEC.md and the tickets left these open, and the owner has settled each as it was built.
 - **A bird that runs out of warmth** loses its egg and stays, and its owner still moves it.
 - **A refused swap costs the turn.** A player may also pass.
 - **The creep** takes the whole huddle one cell downwind after each round. Some of the ice is bare
@@ -45,6 +46,7 @@ SPEC.md and the ticket for fish left these open, and the owner has settled each 
   then cut off loses that turn at once.
 - **A bot asks a poor player for all that they have,** if that's some fish but not its usual price.
 - **The limit of 80 columns** covers deals, fish and `try`. Older lines may be wider.
+- **`try` never warns about another player's egg,** since that would give its warmth away.
 
 ### Fish
 - Each player starts every game with 10 fish, which everyone can see. Each is worth a point to a

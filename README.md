@@ -127,11 +127,13 @@ Of the server around them (room.stet, code.stet, lobby.stet, talk.stet and main.
   seat. Otherwise the server only ever passes or refuses for them, once they have left or their time
   is up. Without a move, a room leaves its game as it is, unless it gives up a deserted one.
 - When a person agrees to an offer or a counter, or runs out of time for one, the room records the
-  agreement. While it's on record, that line isn't played as an offer. It gets a warning instead, which
-  goes to them alone, and clears the record but changes nothing else. Otherwise only their own next
-  move, their time running out or a new game changes the record, so rejoining doesn't.
-- While a game waits, the birds stand where they did on the last board that was addressed to each
-  connected player. That a board numbers its spots as the commands do is only tested.
+  agreement. While it's on record, that line never becomes an offer of theirs. A warning goes to
+  them alone, and clears the record but changes nothing else. Otherwise only their own move, their
+  time running out or a new game changes the record, so rejoining doesn't. Agreeing to an offer
+  that's standing never gets the warning.
+- The room records each board that it addresses to a player. While a game waits, the birds stand as
+  that record has them, for everyone who is connected. That a board numbers its spots as the commands
+  do is only tested.
 - A room never waits for a bot, or for a player who has left.
 - While anyone is connected, the clock restarts after each move, offer, counter or answer, and at no
   other time. Once the server finds that a player's time is up, it passes or refuses for them, and
@@ -155,6 +157,11 @@ Of the server around them (room.stet, code.stet, lobby.stet, talk.stet and main.
   words and numbers on each screen.
 - That `try` refuses just the shuffles that `move` would refuse their owner, for the same reason, and
   that its rows are in the order of the birds' names.
+- That the warning of a deal that's over comes in whole games as described above, and that no board
+  is sent needlessly.
+- That no screen gives a loss for a bird with no egg.
+- That `rejoin` does as a first line what it does after a name, and gives the connection that seat's
+  name.
 - That offers, counters, payments and `try` fit 80 columns, and that nobody is dropped while others
   haggle.
 - That bots do name prices and offer fish, that their moves are legal and are played as they chose

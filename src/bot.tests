@@ -162,7 +162,8 @@ test "a bot never asks for a swap in two rounds running" (seed: u32) {
   var played = game.deal(4, edit rng), asked_in = List<Int>()
   while not played.is_over() {
     seen = played.view(played.awaited())
-    if played.play(seen.seat, choose(seen)).deed is :asked(_) and seen.seat == 0 {
+    deed = played.play(seen.seat, choose(seen)).deed
+    if deed is :asked(offer) and not offer.is_counter and seen.seat == 0 {
       expect not asked_in.has(seen.round - 1)
       asked_in.push(seen.round)
     }

@@ -1,7 +1,7 @@
 import random
 import tasks
 import unicode
-import ./screens { codes_in }
+import ./screens { codes_in, flocks_revealed, own_letter, rejoin_line }
 
 fn Lobby.type_line(edit self, edit tx: Tx, id: ClientId, line: Str) {
   @run(edit tx, id, command.parse(line) else panic("it's a command"))
@@ -175,22 +175,20 @@ fn random_line(edit rng: random.Rng, codes: [Text]) -> Text {
   }
 }
 
-// Checks that no line of the board gives a number for the warmth of another player's bird.
-fn shows_only_own_warmth(text: Str) -> Bool {
-  text.lines().all(line => {
-    is_flock =
-      line.starts_with("  ") and ["ann", "bob", "cy", "-bot"].any(name => line.ends_with(name))
-    not is_flock or line.trim_suffix("-bot").count("-") == line.count("??-")
-  })
-}
-
 test "nothing panics or leaks, whatever players type and however they come and go" (seed: u32) {
   var state = Lobby {}, tx = Tx.for_test(), rng = random.new(seed), codes = List<Text>()
   names: List<Name> = ["ann", "bob", "cy"]
   var ids = names.map(name => state.arrive(edit tx, name))
+
+  // The letter of the flock that each client plays, and of the one that each rejoin line gets.
+  var letters: [u8?; 3] = [none; 3], letters_by_line = Map<Text, u8>()
   for _ in 0..400 {
-    who = rng.below(ids.size)
-    state.type_line(edit tx, ids[who], random_line(edit rng, codes)) catch _ {}
+    (who, line) = (rng.below(ids.size), random_line(edit rng, codes))
+    {
+      state.type_line(edit tx, ids[who], line)
+      if letters_by_line.get(line) is some(letter) { letters[who] = letter }
+    } catch _ {}
+
     if rng.below(20) == 0 {
       _ = tasks.sleep(1m)
       for name in state.overdue_rooms(1m) { state.keep_time(edit tx, name, 1m) }
@@ -198,14 +196,17 @@ test "nothing panics or leaks, whatever players type and however they come and g
 
     for at, name in names {
       outbox = state.take_outbox(ids[at])
-      expect shows_only_own_warmth(outbox.text)
-      if outbox.text.cut_text("come back and type: ").1 is some(rest) {
-        codes.push(rest.cut('\n').0)
+      if own_letter(outbox.text) is some(letter) {
+        letters[at] = letter
+        letters_by_line[rejoin_line(outbox.text)] = letter
+        codes.push(rejoin_line(outbox.text))
       }
 
+      expect flocks_revealed(outbox.text).bytes.all(letter => letter == letters[at])
       if outbox.is_last or rng.below(200) == 0 {
         state.disconnect(edit tx, ids[at])
         ids[at] = state.arrive(edit tx, name)
+        letters[at] = none
       }
     }
   }

@@ -3,7 +3,10 @@
 import tasks
 import server/scenarios { checkpoint, close, send_sigterm, wait, write_bytes }
 import ./board
-import ./screens { codes_in, flocks_revealed }
+import ./screens {
+  agreeing_line, codes_in, first_spot, fish_in, flock_line, flocks_revealed, loss_of, place_of,
+  rejoin_line, warmth_and_loss,
+}
 
 fn with_server(scenario: fn()) {
   scenarios.run(main, settings: ["--listen", "127.0.0.1:8090"], scenario)
@@ -125,10 +128,6 @@ fn ask_bob(flock_size: Int = 6, terms: Str = "") -> (Text, Text) {
   (mine, other)
 }
 
-fn flock_line(screen: Str, name: Str) -> Text {
-  screen.lines().first_where(line => line.ends_with(name)) else panic("no such line")
-}
-
 test "each player is sent only their own warmth" with scenarios {
   with_server(() => {
     anns = start_pair()
@@ -181,9 +180,7 @@ test "a bird goes to a spot that was listed for it" with scenarios {
     expect send("ann", "move c1 1") == "There's no such bird. Type: look\n"
     expect send("ann", "move b1 1").starts_with("That isn't your bird.")
     for bird in 1..=6 {
-      listed =
-        send("ann", "moves a{bird}").cut_text("at spot ").1.map(rest => copy rest) else continue
-      spot = listed.words().first() else panic("a spot is listed")
+      spot = first_spot(send("ann", "moves a{bird}")) else continue
       expect send("ann", "move a{bird} {spot}").starts_with("ann shuffles A{bird} ")
       expect receive("bob").starts_with("ann shuffles A{bird} ")
       return
@@ -330,11 +327,6 @@ test "a game of silent players ends by itself" with scenarios {
   })
 }
 
-fn rejoin_line(opening: Str) -> Text {
-  rest = opening.cut_text("come back and type: ").1 else panic("a code is given")
-  rest.cut('\n').0
-}
-
 test "only the code gets a seat back, whatever name is given" with scenarios {
   with_server(() => {
     opening = start_pair()
@@ -400,12 +392,6 @@ test "everyone hears each gust, and it takes the warmth that it reports" with sc
       }
     }
   })
-}
-
-// Reads an entry such as "60-8".
-fn warmth_and_loss(entry: Str) -> (Int, Int) {
-  numbers = entry.split('-').map(part => part.to_int() else panic("it's a number"))
-  (numbers[0], numbers[1])
 }
 
 test "each game has a huddle of its own" with scenarios {
@@ -584,11 +570,6 @@ test "nobody who acts in time is cut off, however long turns are" with scenarios
   })
 }
 
-fn agreeing_line(screen: Str) -> Text {
-  last_line = screen.lines().last() else panic("something was sent")
-  last_line.strip_prefix("To agree: ")?.strip_suffix(". To refuse: no") else panic("it's a prompt")
-}
-
 // Has one of four players ask anyone but ann for a swap, or else pass. Returns who was asked.
 fn ask_anyone(names: [Text], seat: Int) -> Int? {
   for other in 1..4 {
@@ -655,16 +636,6 @@ test "everyone starts with ten fish, which the board and the score show" with sc
     standings = send("ann", "score")
     for name in names { expect standings.contains(" 10      {points}  {name}\n") }
   })
-}
-
-// Returns the line that a board gives for the fish.
-fn fish_in(screen: Str) -> Text {
-  screen.lines().first_where(line => line.starts_with("  Fish: "))?.trim() else panic("it's drawn")
-}
-
-// Returns where a board has this bird.
-fn place_of(bird: Str, screen: Str) -> Int {
-  screen.cut_text("Round").1?.find_bytes("[{bird}]") else panic("it's drawn")
 }
 
 test "birds and fish change over when the other owner names the same deal" with scenarios {
@@ -854,13 +825,6 @@ test "the losses that an offer shows are those that the board then gives, and lo
   })
 }
 
-// Reads the bird's coming loss from an entry on the board, such as "A1 ??-8".
-fn loss_of(bird: Str, screen: Str) -> Int {
-  entry = screen.cut_text("Warmth, and").1?.cut_text("{bird} ").1?.words().first()
-    else panic("it's listed")
-  entry.cut('-').1?.to_int() else panic("it has its egg")
-}
-
 test "a person can buy a bot's shelter at its price, and never gets it for nothing" with scenarios {
   with_server(() => {
     var purchases = 0
@@ -890,8 +854,7 @@ test "a person can buy a bot's shelter at its price, and never gets it for nothi
 // Returns a bird of that flock which can shuffle and a spot that it can reach, as in "A4 7".
 fn open_shuffle(connection: Str, letter: Str) -> Text {
   for number in 1..=6 {
-    listing = send(connection, "moves {letter}{number}")
-    spot = listing.cut_text("at spot ").1?.words().first() else continue
+    spot = first_spot(send(connection, "moves {letter}{number}")) else continue
     return "{letter}{number} {spot}"
   }
 

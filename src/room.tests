@@ -3,6 +3,7 @@ import tasks
 import ./command
 import ./drawings { drawn, opening }
 import ./game { game_for_two }
+import ./screens { agreeing_line, board_count, gives_loss, map_in }
 
 const ann = ClientId(1)
 const bob = ClientId(2)
@@ -284,6 +285,8 @@ fn Room.come_or_go(edit self, seat: Int) {
   @rejoin(ClientId(seat), @check_code(own.expose()) else panic("it's their code")) catch _ {}
 }
 
+fn prompt_for(seen: View) -> Text { story.prompt(seen, ["a", "b", "c", "d"]) }
+
 // A line that the awaited player might type. It may be against the rules.
 fn random_move(seen: View, edit rng: random.Rng) -> Text {
   terms = ["", " pay 1", " get 1", " get 9"][rng.below(4)]
@@ -292,7 +295,7 @@ fn random_move(seen: View, edit rng: random.Rng) -> Text {
     return match rng.below(4) {
       0 => "no"
       1 => "counter {birds}{terms}"
-      else => agreeing_line(seen)
+      else => agreeing_line(prompt_for(seen))
     }
   }
 
@@ -303,11 +306,6 @@ fn random_move(seen: View, edit rng: random.Rng) -> Text {
     1..=2 => "move {name} {rng.between(1, 20)}"
     else => "swap {name} {board.bird_name(seen, rng.below(12))}{terms}"
   }
-}
-
-fn agreeing_line(seen: View) -> Text {
-  story.prompt(seen, ["a", "b", "c", "d"]).cut_text("To agree: ").1?.cut('.').0
-    else panic("an offer is standing")
 }
 
 // `line` agrees to the last offer or counter that was put to a person.
@@ -325,7 +323,9 @@ test "in any game, just those lines that repeat a deal that's over are warned of
     seat = current.awaited()
     seen = current.view(seat)
     is_answering = seen.offer is not none
-    if is_answering { deals[seat] = LastDeal { line: agreeing_line(seen) } }
+    if is_answering {
+      deals[seat] = LastDeal { line: agreeing_line(prompt_for(seen)) }
+    }
 
     someone = rng.below(people)
     if rng.below(8) == 0 {
@@ -386,8 +386,6 @@ fn sent_to(client: ClientId, notices: [Notice]) -> Text {
   notices.filter(notice => notice.to == client).map(notice => copy notice.text).join("\n")
 }
 
-fn board_count(screen: Str) -> Int { screen.count("Warmth, and the loss that's coming:") }
-
 test "whoever moves a bird is sent the new board before they wait" {
   var room = room_with()
   notices = room.type_line(ann, each("move A4 7", "swap A4 A2"))
@@ -401,9 +399,6 @@ test "a player who waits is sent no board if no bird has moved" {
   notices = room.type_line(ann, each("pass", "swap A5 B6"))
   expect board_count(sent_to(ann, notices)) == 0 and board_count(sent_to(bob, notices)) == 1
 }
-
-// The part of a board that has the round, the birds and the spots.
-fn map_in(screen: Str) -> Text { screen.cut_text("Warmth, and").0 }
 
 test "in any game, each player's last board has the spots as they are, and none is sent needlessly" (
   player_count: PlayerCount,
@@ -454,18 +449,6 @@ test "moves lists the spots of a bird with no egg, and gives it no losses" {
     """
   expect room.ask(client, "moves A1") == "A1 can't shuffle: it's hemmed in."
   expect room.ask(client, "moves A2").starts_with("A2 loses 3 where it stands. It would lose\n")
-}
-
-// Whether the screen has a figure for this bird's loss, as in "A1 loses 4", "A1 would lose 4",
-// "A1 60-4" or "A1-4".
-fn gives_loss(screen: Str, name: Str) -> Bool {
-  screen.split_text(name).list()[1..].any(rest => {
-    match rest.words().list() {
-      ["loses", figure, ..] | ["would", "lose", figure, ..] => figure[0].is_digit()
-      [entry, ..] => entry.has('-') and entry[entry.size - 1].is_digit()
-      [] => false
-    }
-  })
 }
 
 test "no screen gives a loss for a bird with no egg, and moves has just the spots that it can reach" (

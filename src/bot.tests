@@ -1,9 +1,8 @@
 import clock { FakeRandom }
 import random
-import ./drawings { block, drawn, opening }
-import ./game { Game, PlayerCount }
-import ./view { SeenBird }
-import ./weather { Wind }
+import ./drawings { block, opening }
+import ./game { PlayerCount, play_out_round }
+import ./views { view_from }
 
 // Plays a whole game. The first `idlers` seats do nothing, and the rest are bots. An illegal move
 // fails the test.
@@ -50,21 +49,8 @@ test "three bots trade fish and often earn the bonus, beside a person who does n
 
 // Bird 4, at the windward end, asks for bird 5's place in the middle. They stand to lose 8 and 2.
 fn asked_with(warmth: Size, price: Price = 0) -> View {
-  View {
-    seat: 1,
-    player_count: 2,
-    huddle: drawn(block),
-    birds: List.filled_by(12, id => SeenBird {
-      owner: id % 2,
-      has_egg: true,
-      turns_in_the_wind: 0,
-      warmth: if id % 2 == 1 { warmth } else { none },
-    }),
-    fish: [10, 10],
-    round: 6,
-    forecast: [Wind { from: :west, strength: :gale }],
-    offer: Offer { asker: 4, asked: 5, price },
-  }
+  seen = view_from(1, block, "ABABABABABAB", [warmth; 12])
+  View { ..seen, round: 6, offer: Offer { asker: 4, asked: 5, price } }
 }
 
 test "a bot sells a warm bird's shelter, but not a cold one's" {
@@ -87,13 +73,9 @@ test "a bot's answer tells whether its bird can spare the warmth, and no more" {
 
 // The bot's bird 4 is at the windward end, and bird 5 is in the middle. Its other birds are warm.
 fn exposed_with(warmth: Size) -> View {
-  var seen = View { ..asked_with(warmth), seat: 0, offer: none }
-  for id in 0..12 {
-    seen.birds[id].warmth = if id % 2 == 0 { 80 } else { none }
-  }
-
-  seen.birds[4] = SeenBird { ..seen.birds[4], warmth, has_egg: warmth > 0 }
-  seen
+  var warmths = [Size(80); 12]
+  warmths[4] = warmth
+  View { ..view_from(0, block, "ABABABABABAB", warmths), round: 6 }
 }
 
 test "a bot pays to shelter an egg in danger, but not a safe one or a bird with none" {
@@ -172,21 +154,7 @@ test "a bot never asks for a swap in two rounds running" (seed: u32) {
 
 // The bot has B1 to B6, which are birds 6 to 11, in the last round's gale from the west.
 fn last_round(warmths: [Size]) -> View {
-  View {
-    seat: 1,
-    player_count: 2,
-    huddle: drawn(opening),
-    birds: List.filled_by(12, id => SeenBird {
-      owner: id / 6,
-      has_egg: id < 6 or warmths[id - 6] > 0,
-      turns_in_the_wind: 0,
-      warmth: if id < 6 { none } else { warmths[id - 6] },
-    }),
-    fish: [10, 10],
-    round: 11,
-    forecast: [Wind { from: :west, strength: :gale }],
-    offer: none,
-  }
+  View { ..view_from(1, opening, "AAAAAABBBBBB", List.filled(6, Size(41)) + warmths), round: 11 }
 }
 
 test "a bot doesn't give up an egg that would last, for one that's lost either way" {
@@ -214,17 +182,6 @@ test "a bot agrees to pay only for a place where the egg lasts the round" {
   expect choose(View { ..last_round([4, 4, 4, 10, 4, warmth]), offer }) == reply
 }
 
-// Makes the move, has any offer agreed to, and has everyone stand still until the wind blows.
-fn after_round(take played: Game, action: Action) -> View {
-  seat = played.awaited()
-  var gust = played.play(seat, action).gust
-  while gust is none {
-    gust = played.play(played.awaited(), played.agreement() else :pass).gust
-  }
-
-  played.view(seat)
-}
-
 fn own_eggs(seen: View) -> Int {
   seen.flock(seen.seat).count(bird => seen.birds[bird].has_egg)
 }
@@ -238,8 +195,9 @@ test "once the wind has blown, no bot's move has cost it eggs, and it has paid f
   while not played.is_over() {
     seat = played.awaited()
     action = choose(played.view(seat))
-    after = after_round(played, action)
-    expect own_eggs(after) >= own_eggs(after_round(played, played.default_action()))
+    after = play_out_round(played, action).game.view(seat)
+    after_standing = play_out_round(played, played.default_action()).game.view(seat)
+    expect own_eggs(after) >= own_eggs(after_standing)
     if action is :swap(mine, _, price) | :counter(mine, _, price) and price > 0 {
       expect after.birds[mine].has_egg
     }

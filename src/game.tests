@@ -24,6 +24,17 @@ pub fn game_for_two(huddle: Huddle, warmths: [Size]) -> Game {
   }
 }
 
+pub data RoundEnd { game: Game, gust: Gust }
+
+// Makes the move, has any offer agreed to, and has everyone stand still until the wind blows.
+pub fn play_out_round(take game: Game, action: Action) -> RoundEnd fails Refusal {
+  var outcome = game.play(game.awaited(), action)
+  loop {
+    if outcome.gust is some(gust) { return RoundEnd { game, gust } }
+    outcome = game.play(game.awaited(), game.agreement() else :pass)
+  }
+}
+
 fn Game.wait_out_turn(edit self) -> Outcome { @play(@awaited(), @default_action()) }
 
 test "everyone is dealt as many birds, and as much warmth" (player_count: PlayerCount, seed: u32) {

@@ -2,7 +2,7 @@
 import tasks
 import ./command
 import ./drawings { drawn, opening }
-import ./game { game_for_two }
+import ./game { game_for_two, play_out_round }
 import ./screens { agreeing_line, board_count, gives_loss, map_in }
 
 const ann = ClientId(1)
@@ -24,6 +24,17 @@ fn room_with(warmths: [(Str, Int)] = []) -> Room {
   room
 }
 
+// Starts a game in which the first `people` seats are those of the clients with the same numbers,
+// and the rest are bots'. What they're sent is left in the room.
+fn started(player_count: PlayerCount, people: Int) -> Room {
+  var room = Room("floe")
+  for seat in 0..people { room.join(ClientId(seat), "p{seat}") }
+  for _ in people..player_count { room.run(ClientId(0), :add_bot) }
+
+  room.run(ClientId(0), :start)
+  room
+}
+
 // Returns the notices that a line gives rise to, with any refusal as one for its sender.
 fn Room.type_line(edit self, client: ClientId, line: Str) -> List<Notice> {
   some(:in_room(order)) = command.parse(line) else panic("it's a command for a room")
@@ -38,6 +49,46 @@ fn Room.ask(self, client: ClientId, line: Str) -> Text {
   expect notice.to == client
   expect after.game == @game and after.waiting_since == @waiting_since
   notice.text
+}
+
+fn Room.run_out_of_time(edit self) -> List<Notice> {
+  @keep_time(@waiting_since + 2m, 2m)
+  @take_notices()
+}
+
+// Cuts the player off if they're connected, and otherwise brings them back.
+fn Room.come_or_go(edit self, seat: Int) {
+  if @players[seat].presence is :here(client) { return @lose_connection(client) }
+  own = @players[seat].code else panic("a person has a code")
+  @rejoin(ClientId(seat), @check_code(own.expose()) else panic("it's their code")) catch _ {}
+}
+
+// Returns all that the notices have for one client.
+fn sent_to(client: ClientId, notices: [Notice]) -> Text {
+  notices.filter(notice => notice.to == client).map(notice => copy notice.text).join("\n")
+}
+
+fn prompt_for(seen: View) -> Text { story.prompt(seen, ["a", "b", "c", "d"]) }
+
+// A line that the awaited player might type. It may be against the rules.
+fn random_move(seen: View, edit rng: random.Rng) -> Text {
+  terms = ["", " pay 1", " get 1", " get 9"][rng.below(4)]
+  if seen.offer is some(offer) {
+    birds = "{board.bird_name(seen, offer.asked)} {board.bird_name(seen, offer.asker)}"
+    return match rng.below(4) {
+      0 => "no"
+      1 => "counter {birds}{terms}"
+      else => agreeing_line(prompt_for(seen))
+    }
+  }
+
+  mine = rng.choice(seen.flock(seen.seat)) else panic("a player has birds")
+  name = board.bird_name(seen, mine)
+  match rng.below(12) {
+    0 => "pass"
+    1..=2 => "move {name} {rng.between(1, 20)}"
+    else => "swap {name} {board.bird_name(seen, rng.below(12))}{terms}"
+  }
 }
 
 const a4_to_7 = """
@@ -152,22 +203,15 @@ test "moves points to try, unless the bird has nowhere to go" {
   expect room.ask(ann, "moves A1") == "A1 can't shuffle: it's hemmed in."
 }
 
-// Has everyone else stand still until the wind blows.
-fn gust_after(take current: Game, action: Action) -> Gust fails Refusal {
-  var gust = current.play(current.awaited(), action).gust
-  while gust is none { gust = current.play(current.awaited(), :pass).gust }
-
-  gust else panic("the round has ended")
-}
-
 // Works out the answer to a try by playing the round out, with the shuffle and without it.
 fn played_out(current: Game, watcher: Seat, mover: BirdId, spot: Int) -> Text {
   seen = current.view(watcher)
-  moved = gust_after(current, :shuffle(mover, seen.huddle.rim()[spot - 1])) catch reason {
+  to = seen.huddle.rim()[spot - 1]
+  moved = (play_out_round(current, :shuffle(mover, to)).gust) catch reason {
     return story.refusal(reason)
   }
 
-  stood = gust_after(current, :pass)
+  stood = play_out_round(current, :pass).gust
   var rows = List<Text>()
   for bird in 0..12 {
     if not seen.birds[bird].has_egg or moved.losses[bird] == stood.losses[bird] { continue }
@@ -188,10 +232,8 @@ test "all through a game, a try foretells what the wind then does" (
   player_count: PlayerCount,
   seed: u32,
 ) {
-  var rng = random.new(seed), room = Room("floe")
-  for seat in 0..player_count { room.join(ClientId(seat), "p{seat}") }
-
-  _ = room.type_line(ClientId(0), "start")
+  var rng = random.new(seed), room = started(player_count, people: player_count)
+  _ = room.take_notices()
   while room.game is some(current) {
     (seat, watcher) = (current.awaited(), Seat(rng.below(player_count)))
     seen = current.view(seat)
@@ -209,11 +251,6 @@ test "all through a game, a try foretells what the wind then does" (
 }
 
 const deal_is_over = "That deal is over. To offer it afresh, type it again."
-
-fn Room.run_out_of_time(edit self) -> List<Notice> {
-  @keep_time(@waiting_since + 2m, 2m)
-  @take_notices()
-}
 
 // The line gets just the warning, and leaves the game and its clock as they were. Typed again, it's
 // an offer.
@@ -265,47 +302,6 @@ test "an agreement to a counter that's sent twice is refused in the next round" 
   _ = room.type_line(bob, "swap B6 A5 pay 3")
   expect room.playing().view(0).round == 1 and room.playing().view(0).fish == [13, 7]
   room.expect_warning(bob, "swap B6 A5 pay 3")
-}
-
-// Starts a game in which the first `people` seats are those of the clients with the same numbers,
-// and the rest are bots'. What they're sent is left in the room.
-fn started(player_count: PlayerCount, people: Int) -> Room {
-  var room = Room("floe")
-  for seat in 0..people { room.join(ClientId(seat), "p{seat}") }
-  for _ in people..player_count { room.run(ClientId(0), :add_bot) }
-
-  room.run(ClientId(0), :start)
-  room
-}
-
-// Cuts the player off if they're connected, and otherwise brings them back.
-fn Room.come_or_go(edit self, seat: Int) {
-  if @players[seat].presence is :here(client) { return @lose_connection(client) }
-  own = @players[seat].code else panic("a person has a code")
-  @rejoin(ClientId(seat), @check_code(own.expose()) else panic("it's their code")) catch _ {}
-}
-
-fn prompt_for(seen: View) -> Text { story.prompt(seen, ["a", "b", "c", "d"]) }
-
-// A line that the awaited player might type. It may be against the rules.
-fn random_move(seen: View, edit rng: random.Rng) -> Text {
-  terms = ["", " pay 1", " get 1", " get 9"][rng.below(4)]
-  if seen.offer is some(offer) {
-    birds = "{board.bird_name(seen, offer.asked)} {board.bird_name(seen, offer.asker)}"
-    return match rng.below(4) {
-      0 => "no"
-      1 => "counter {birds}{terms}"
-      else => agreeing_line(prompt_for(seen))
-    }
-  }
-
-  mine = rng.choice(seen.flock(seen.seat)) else panic("a player has birds")
-  name = board.bird_name(seen, mine)
-  match rng.below(12) {
-    0 => "pass"
-    1..=2 => "move {name} {rng.between(1, 20)}"
-    else => "swap {name} {board.bird_name(seen, rng.below(12))}{terms}"
-  }
 }
 
 // `line` agrees to the last offer or counter that was put to a person.
@@ -379,11 +375,6 @@ test "agreeing to the same terms a second time isn't refused if they're on offer
     _ = room.type_line(bob, "swap B6 A5 pay 1")
     expect room.type_line(ann, "swap A5 B6 get 1")[0].text.starts_with("ann agrees")
   }
-}
-
-// Returns all that the notices have for one client.
-fn sent_to(client: ClientId, notices: [Notice]) -> Text {
-  notices.filter(notice => notice.to == client).map(notice => copy notice.text).join("\n")
 }
 
 test "whoever moves a bird is sent the new board before they wait" {

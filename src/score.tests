@@ -1,25 +1,19 @@
-import ./drawings { block, drawn }
+import ./drawings { block }
+import ./views { view_from }
 
 // Two players with six birds each, of which the first few have their eggs. Each bird of seat 1 has
 // taken two turns in the wind.
 fn ending(first_eggs: Int, second_eggs: Int) -> View {
-  birds = List.filled_by(12, id => SeenBird {
-    owner: id / 6,
-    has_egg: id % 6 < if id < 6 { first_eggs } else { second_eggs },
-    turns_in_the_wind: 2 * (id / 6),
-    warmth: none,
-  })
+  var seen = view_from(0, block, "AAAAAABBBBBB", warmths_for([first_eggs, second_eggs]))
+  for id in 6..12 { seen.birds[id].turns_in_the_wind = 2 }
 
-  View {
-    seat: 0,
-    player_count: 2,
-    huddle: drawn(block),
-    birds,
-    fish: [10, 10],
-    round: 12,
-    forecast: [],
-    offer: none,
-  }
+  View { ..seen, round: 12, forecast: [] }
+}
+
+// Leaves this many eggs at the start of each flock.
+fn warmths_for(eggs: [Int]) -> List<Size> {
+  flock_size = 12 / eggs.size
+  List.filled_by(12, id => Size(if id % flock_size < eggs[id / flock_size] { 1 } else { 0 }))
 }
 
 test "with nine eggs the colony thrives, and turns in the wind can win the game" {
@@ -41,19 +35,10 @@ test "a tie is shared, unless every egg is lost" {
 }
 
 test "fish count without the bonus, but only for a player who has an egg" {
-  eggs = [2, 3, 3, 0]
-  seen = View {
-    ..ending(0, 0),
-    player_count: 4,
-    birds: List.filled_by(12, id => SeenBird {
-      owner: id / 3,
-      has_egg: id % 3 < eggs[id / 3],
-      turns_in_the_wind: 1,
-      warmth: none,
-    }),
-    fish: [14, 3, 1, 22],
-  }
+  var seen = view_from(0, block, "AAABBBCCCDDD", warmths_for([2, 3, 3, 0]))
+  for edit bird in seen.birds { bird.turns_in_the_wind = 1 }
 
+  seen = View { ..seen, fish: [14, 3, 1, 22], round: 12, forecast: [] }
   expect List.filled_by(4, seat => of(seen.birds, seat, seen.fish[seat]).points) == [34, 33, 31, 0]
   expect winners(seen) == [0]
 }

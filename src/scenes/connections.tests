@@ -12,7 +12,7 @@ test "a player gives a name, may mistype, and quits" with scenarios {
   })
 }
 
-test "a first line that isn't a name closes the connection" with scenarios {
+test "a first line that's neither a name nor a rejoin closes the connection" with scenarios {
   with_server(() => {
     reply = write_bytes("a", "{each("", "ann says: hi", "\u{1b}[2J", "a".repeat(17))}\n", 1s)
     expect reply.bytes().ends_with("A name is 1 to 16 letters or digits.\n") and reply.is_closed()

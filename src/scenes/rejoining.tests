@@ -115,20 +115,11 @@ test "at any stage, for any seat, the advice does as a first line what it does a
 test "of several connections that rejoin at once, one ends up with the seat" with scenarios {
   with_server(() => {
     line = rejoin_line(start_pair())
-    _ = simulate(only: [], () => tasks.map_index(3, i => send("new{i}", "ann\n{line}")))
+    lines = each("ann\n{line}", line)
+    _ = simulate(only: [], () => tasks.map_index(3, i => send("new{i}", lines)))
     expect receive("ann") == "You have rejoined on another connection.\n"
     seated = ["new0", "new1", "new2"].filter(name => send(name, "say hi").contains("<ann> hi"))
     expect seated.size == 1
-  })
-}
-
-test "of several connections whose first lines rejoin at once, one ends up with the seat"
-    with scenarios {
-  with_server(() => {
-    line = rejoin_line(start_pair())
-    _ = simulate(only: [], () => tasks.map_index(3, i => send("new{i}", line)))
-    expect receive("ann") == "You have rejoined on another connection.\n"
-    expect ["new0", "new1", "new2"].count(name => send(name, "say hi").contains("<ann> hi")) == 1
   })
 }
 

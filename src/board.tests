@@ -1,7 +1,7 @@
 import random
-import ./drawings { block, marked }
+import ./drawings { block, marked, opening }
 import ./game { PlayerCount }
-import ./views { bobs_view, names }
+import ./views { bobs_view, names, view_from }
 
 test "the board shows the wind, the birds, the spots, and only the player's own warmth" {
   expect show(bobs_view(), names) == """
@@ -20,6 +20,28 @@ test "the board shows the wind, the birds, the spots, and only the player's own 
       C1 ??-9   C2 ??-4   C3 ??-4   C4 ??-6    cy
       Fish: ann 7, bob 13, cy 10
     """
+}
+
+test "the last round's board forecasts calm, and draws a wind from below" {
+  seen = View {
+    ..view_from(0, opening, "AAAAAABBBBBB", [41; 12]),
+    round: 11,
+    forecast: [Wind { from: :southwest, strength: :gale }],
+  }
+
+  expect show(seen, names[..2]).starts_with("""
+
+    Round 12 of 12: a gale from the south-west. Next: calm.
+
+             1     2     3     4
+         15   [A4]  [A2]  [B5]    5~
+      14   [B6]  [B1]~ [B2]  [B3]    6
+         13   [A5]  [A1]  [A3]    7
+      /^    12   [A6]  [B4]    8~
+         /^    11~   10     9
+            /^    /^
+
+    """)
 }
 
 test "the fish of four players with long names fit the screen" {

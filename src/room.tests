@@ -197,6 +197,13 @@ test "a try says when the huddle would split" {
   expect room.ask(each(ann, bob), "try A2 1") == "That bird can't leave, or the huddle would split."
 }
 
+test "moves says only that the huddle would split, whether or not the bird has its egg" {
+  var room = room_with(), warmths = List.filled(12, Size(41))
+  warmths[1] = each(41, 0)
+  room.game = game_for_two(drawn("a b c d e f g h i j k l"), warmths)
+  expect room.ask(ann, "moves A2") == "A2 can't shuffle: the huddle would split."
+}
+
 test "moves points to try, unless the bird has nowhere to go" {
   room = room_with()
   expect room.ask(ann, "moves a4").ends_with("\nTo see who else it affects: try A4 SPOT")
@@ -284,6 +291,25 @@ test "an agreement that's late is refused, but only on the next turn" {
   expect room.playing().view(0).fish == [10, 10] and room.playing().view(0).huddle == drawn(opening)
   if each(true, false) { return room.expect_warning(bob, "swap B6 A5 pay 2") }
   _ = room.type_line(bob, "pass")
+  room.expect_offer(bob, "swap B6 A5 pay 2")
+}
+
+test "the warning outlasts a line that's refused, and comes before a lack of fish" {
+  var room = room_with()
+  _ = room.type_line(ann, "swap A5 B6 get 10")
+  _ = room.type_line(bob, "swap B6 A5 pay 10")
+  expect room.ask(bob, "move B6 99") == "There's no such spot. Type: look"
+  expect room.type_line(bob, "swap B6 A5 pay 10") == [Notice { to: bob, text: deal_is_over }]
+  expect room.ask(bob, "swap B6 A5 pay 10") == "Whoever would pay doesn't have that many fish."
+  expect room.playing().view(0).fish == [20, 0]
+}
+
+test "a turn that runs out of time uses up the warning" {
+  var room = room_with()
+  _ = room.type_line(ann, "swap A5 B6 get 2")
+  for _ in 0..2 { _ = room.run_out_of_time() }
+
+  expect room.playing().view(0).round == 1
   room.expect_offer(bob, "swap B6 A5 pay 2")
 }
 

@@ -46,6 +46,19 @@ test "the help and the rules can be read at any time, on an ordinary terminal" w
   })
 }
 
+test "? is help, a blank line has no answer, and say needs words with no tab" with scenarios {
+  with_server(() => {
+    _ = enter("ann")
+    expect send("ann", "?") == send("ann", "help")
+    for line in ["", "   "] { expect send("ann", line) == "" }
+    for line in ["say", "say\thi", "say hi\tthere"] {
+      expect send("ann", line) == "That isn't a command. For a list, type: help\n"
+    }
+
+    expect send("ann", "say   hi  ") == "<ann> hi\n"
+  })
+}
+
 test "a line that's too long is dropped, and the player stays" with scenarios {
   with_server(() => {
     _ = enter("ann")

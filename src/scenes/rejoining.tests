@@ -1,7 +1,9 @@
 // Getting a seat back with its code, after a name or as the first line.
 import tasks
-import server/scenarios { close, write_bytes }
-import ../main { ask_bob, greeting, receive, send, start_pair, start_trio, trio, with_server }
+import server/scenarios { close, wait, write_bytes }
+import ../main {
+  ask_bob, enter, greeting, receive, send, start_pair, start_trio, trio, with_server,
+}
 import ../screens { codes_in, flock_line, flocks_revealed, rejoin_line }
 
 test "only the code gets a seat back, whatever name is given" with scenarios {
@@ -51,6 +53,41 @@ test "a seat that was left can't be got back" with scenarios {
     line = rejoin_line(start_pair())
     _ = send("ann", "leave")
     expect send("ann", line).starts_with("No seat has that code.")
+  })
+}
+
+test "a code is no use from inside a room, and leaves a connection the name that it gave"
+    with scenarios {
+  with_server(() => {
+    _ = enter("ann")
+    _ = enter("bob")
+    line = rejoin_line(send("bob", "start"))
+    _ = receive("ann")
+    reply = write_bytes("ann", "{line}\n", 1s)
+    expect reply.bytes() == "Leave this room first.\n" and not reply.is_closed()
+    expect receive("bob") == ""
+
+    _ = send("new", "zed")
+    screen = send("new", line)
+    expect screen.starts_with("* bob is back.\n") and flocks_revealed(screen) == "B"
+    _ = send("new", "leave")
+    expect send("new", "join berg").starts_with("* zed joins. Here: zed.\n")
+  })
+}
+
+test "a player who is still cut off when the game ends loses their seat" with scenarios {
+  with_server(() => {
+    _ = enter("ann")
+    _ = enter("bob")
+    line = rejoin_line(send("bob", "start"))
+    close("bob")
+    for _ in 0..24 { wait(121s) }
+
+    expect receive("ann").contains("The storm is over.")
+    expect send("ann", "rooms") == "  floe: ann (waiting to start)\n"
+    reply = write_bytes("new", "{each(line, "bob\n{line}")}\n", 1s)
+    expect reply.bytes().ends_with("\nNo seat has that code. The game may be over.\n")
+    expect reply.is_closed()
   })
 }
 

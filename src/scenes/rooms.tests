@@ -29,6 +29,21 @@ test "of six players who join at once, four get in" with scenarios {
   })
 }
 
+test "three bots join in order and fill a room, and none joins once the game has begun"
+    with scenarios {
+  with_server(() => {
+    _ = enter("ann")
+    for name in ["pip-bot", "tux-bot", "floe-bot"] {
+      expect send("ann", "bot").starts_with("* {name} joins.")
+    }
+
+    expect send("ann", "bot") == "That room is full.\n"
+    _ = send("ann", "start")
+    expect send("ann", "bot") == "That room's game has begun.\n"
+    expect send("ann", "start") == "The game has already begun.\n"
+  })
+}
+
 test "talk stays in its room, and can't carry control characters" with scenarios {
   with_server(() => {
     _ = enter("ann")

@@ -36,6 +36,9 @@ pub type Move =
   | decline
   | pass
 
+// Why a command wasn't carried out, in words for the player who sent it.
+pub data Refused { reason: Text }
+
 pub fn parse_name(word: Str) -> Name? { Name.of(word.lower_ascii()) }
 
 pub fn parse(line: Str) -> Command? {

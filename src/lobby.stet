@@ -2,9 +2,9 @@
 // to be sent.
 import shared_state { SharedState, Table, Tx, Visitor }
 import tasks
-import ./command { Command, Name }
+import ./command { Command, Name, Refused }
 import ./help
-import ./room { Refused, Room, Ticket }
+import ./room { Room, Ticket }
 
 pub const max_clients = 1000
 const max_rooms = 2 * max_clients

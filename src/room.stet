@@ -4,14 +4,13 @@ import rate_limit { Bucket, BucketLimit }
 import ./board
 import ./bot
 import ./code { Code }
-import ./command { Move, Name, RoomCommand }
-import ./game { Action, Deed, Game, Gust, PlayerCount, Price, Refusal, Seat, max_players }
+import ./command { Move, Name, Refused, RoomCommand }
+import ./game { Action, Game, PlayerCount, Refusal, Seat, max_players }
 import ./hex { Cell }
-import ./huddle { BirdId }
 import ./lobby { ClientId }
+import ./meaning
+import ./screens { Screen, draw }
 import ./story
-import ./trial
-import ./view { View }
 
 const away_turn_time = 15s
 const deserted_game_time = 30m
@@ -22,22 +21,8 @@ const seat_pace = BucketLimit { n: 10, per: 1s, burst: 60 }
 // A person's name has no hyphen, so nobody can take one of these.
 const bot_names: List<Text> = ["pip-bot", "tux-bot", "floe-bot", "krill-bot"]
 
-// Why a command wasn't carried out, in words for the player who sent it.
-pub data Refused { reason: Text }
-
 // Something for one client to be sent.
 pub data Notice { to: ClientId, text: Text }
-
-// Something that's drawn for each player from their own view of the game.
-type Screen =
-  | board
-  | prompt
-  | standings
-  | moves(bird: Text)
-  | trial(bird: Text, spot: Int)
-  | deed(actor: Seat, done: Deed)
-  | gust(read Gust)
-  | ending
 
 // A player who is `away` has lost their connection in a game, and may come back. The birds of one
 // who is `gone` stand still for the rest of it.
@@ -219,29 +204,6 @@ fn Room.show(edit self, seat: Seat, screen: Screen) {
   if screen is :board { @last_boards[seat] = @playing().cells() }
 }
 
-fn draw(seen: View, names: [Text], screen: Screen) -> Text {
-  match screen {
-    :board => board.show(seen, names)
-    :prompt => story.prompt(seen, names)
-    :standings => story.standings(seen, names)
-    :moves(name) =>
-      board.moves(seen, bird_named(seen, name) catch refused { return refused.reason })
-    :trial(name, spot) => draw_trial(seen, name, spot) catch refused { refused.reason }
-    :deed(actor, done) => story.deed(seen, names, actor, done)
-    :gust(blown) => story.gust(seen, names, blown)
-    :ending => story.ending(seen, names)
-  }
-}
-
-fn draw_trial(seen: View, name: Str, spot: Int) -> Text fails Refused {
-  (bird, to) = shuffle_named(seen, name, spot)
-  changes = trial.changes(seen, bird, to) catch blocked {
-    fail Refused { reason: story.refusal(game.refusal_for(blocked)) }
-  }
-
-  story.trial(seen, bird, spot, changes)
-}
-
 pub fn Room.join(edit self, client: ClientId, name: Name) fails Refused {
   // A newcomer gets a new seat, with a new code.
   claim if succeeds {
@@ -261,6 +223,7 @@ pub fn Room.join(edit self, client: ClientId, name: Name) fails Refused {
 
 fn Room.add(edit self, take player: Player) fails Refused {
   if @game is not none { fail Refused { reason: "That room's game has begun." } }
+
   if @players.size >= max_players { fail Refused { reason: "That room is full." } }
   @spend_allowance(@players.size)
   name = copy player.name
@@ -452,62 +415,19 @@ fn Room.warn_of_closed_deal(edit self, seat: Seat) {
 
 fn Room.playing(self) -> read Game { @game else panic("a game is being played") }
 
-fn bird_named(seen: View, name: Str) -> BirdId fails Refused {
-  board.find_bird(seen, name) else fail Refused { reason: "There's no such bird. Type: look" }
-}
-
-fn shuffle_named(seen: View, name: Str, spot: Int) -> (BirdId, Cell) fails Refused {
-  to = board.find_spot(seen, spot) else fail Refused { reason: "There's no such spot. Type: look" }
-  (bird_named(seen, name), to)
-}
-
-fn valid_price(price: Price?) -> Price fails Refused {
-  price else fail Refused { reason: story.price_rule }
-}
-
 fn Room.action_for(self, client: ClientId, move: Move) -> Action fails Refused {
   // Its refusal goes back to the client, so it mustn't depend on any view but theirs.
   claim before Game.view(_, seat) { @is_seated(client, seat) }
   claim if succeeds {
-    last Game.view returned seen and is_meant(seen, move, result)
+    last Game.view returned seen and meaning.is_meant(seen, move, result)
   }
 
-  seen = @playing().view(@seat_of(client))
-  match move {
-    :shuffle(name, spot) => {
-      (bird, to) = shuffle_named(seen, name, spot)
-      :shuffle(bird, to)
-    }
-    :swap(mine, other, price) =>
-      :swap(bird_named(seen, mine), bird_named(seen, other), valid_price(price))
-    :counter(mine, other, price) =>
-      :counter(bird_named(seen, mine), bird_named(seen, other), valid_price(price))
-    :decline => :decline
-    :pass => :pass
-  }
-}
-
-// The action is of the kind that was typed, with the birds, spot and price that were named.
-spec fn is_meant(seen: View, move: Move, action: Action) -> Bool {
-  match move {
-    :shuffle(name, spot) => action is :shuffle(bird, to)
-      and board.find_bird(seen, name) == bird
-      and board.find_spot(seen, spot) == to
-    :swap(my_name, other_name, named) => action is :swap(mine, other, price)
-      and named == price
-      and board.find_bird(seen, my_name) == mine
-      and board.find_bird(seen, other_name) == other
-    :counter(my_name, other_name, named) => action is :counter(mine, other, price)
-      and named == price
-      and board.find_bird(seen, my_name) == mine
-      and board.find_bird(seen, other_name) == other
-    :decline => action is :decline
-    :pass => action is :pass
-  }
+  meaning.of(@playing().view(@seat_of(client)), move)
 }
 
 fn Room.start(edit self) fails Refused {
   if @game is not none { fail Refused { reason: "The game has already begun." } }
+
   player_count = PlayerCount.of(@players.size)
     else fail Refused { reason: "It takes two to huddle. Wait for a friend, or type: bot" }
   var rng = random.new(Random.below(Int.max_value()))

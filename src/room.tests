@@ -3,7 +3,9 @@ import tasks
 import ./command
 import ./drawings { drawn, opening }
 import ./game { game_for_two, play_out_round }
+import ./huddle { BirdId }
 import ./screens { agreeing_line, board_count, gives_loss, map_in }
+import ./view { View }
 
 const ann = ClientId(1)
 const bob = ClientId(2)

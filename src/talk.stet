@@ -4,10 +4,9 @@ import rate_limit { Bucket, BucketLimit }
 import shared_state
 import tasks
 import server/listener
-import ./command
+import ./command { Refused }
 import ./game { max_players }
 import ./lobby { ClientId, Lobby, Shared }
-import ./room { Refused }
 
 const max_line_size = 256
 const time_for_name = 1m

@@ -40,7 +40,7 @@ pub type Game {
   birds: List<Bird>,
   fish: List<Size>,
   winds: List<Wind>,
-  round: Size = 0,
+  pub readonly round: Size = 0,
   turn: Size = 0,
   offer: Offer? = none,
 }

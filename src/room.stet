@@ -31,10 +31,13 @@ type Presence = here(ClientId) | away | gone | bot
 // Only `code` gets a seat back. Anyone can give any name, and a seat shows its birds' warmth.
 type Player { name: Text, presence: Presence, code: Code? = none }
 
+// The round and the birds' places, as a board showed them.
+data LastBoard { round: Size, cells: List<Cell> }
+
 // A player's position in `players` is their seat. `notices` collects what players have to be told,
 // until the lobby delivers it. `waiting_since` is when the awaited player was prompted, or when
 // the room was deserted. `allowances` has one for each seat, whoever is in it. `last_boards` has
-// where the birds stood on the last board that was drawn for each seat.
+// the last board that was drawn for each seat in this game.
 //
 // Agreeing and offering are the same line. So `closed_deals` has, for each seat, the agreement that
 // its player last made or was too late to make, until they're warned of it or act again.
@@ -45,7 +48,7 @@ pub type Room {
   notices: List<Notice> = [],
   waiting_since: MonotonicTime,
   allowances: [Bucket; max_players],
-  last_boards: [List<Cell>; max_players] = [[], [], [], []],
+  last_boards: [LastBoard?; max_players] = [none, none, none, none],
   closed_deals: [Action?; max_players] = [none; max_players],
 }
   // While a game lasts, nobody changes seats, and only a ticket lets anyone take one over.
@@ -100,7 +103,9 @@ pub type Room {
 spec fn Room.are_boards_current(self) -> Bool {
   current = @game else return true
   every seat in 0..max_players {
-    if @players.get(seat)?.presence is some(:here(_)) { @last_boards[seat] == current.cells() }
+    if @players.get(seat)?.presence is some(:here(_)) {
+      @last_boards[seat] == LastBoard { round: current.round, cells: current.cells() }
+    }
   }
 }
 
@@ -195,13 +200,18 @@ fn Room.show(edit self, seat: Seat, screen: Screen) {
   claim old @game is some(current)
     and has_told(old self, self, seat, draw(current.view(seat), (old self).names(), screen))
   claim if screen is :board and @game is some(current) {
-    @last_boards == (old @last_boards).with_item_at(seat, current.cells())
+    @last_boards == (old @last_boards).with_item_at(seat, LastBoard {
+      round: current.round,
+      cells: current.cells(),
+    })
   } else {
     @last_boards == old @last_boards
   }
 
   @tell(seat, draw(@playing().view(seat), @names(), screen))
-  if screen is :board { @last_boards[seat] = @playing().cells() }
+  if screen is :board {
+    @last_boards[seat] = LastBoard { round: @playing().round, cells: @playing().cells() }
+  }
 }
 
 pub fn Room.join(edit self, client: ClientId, name: Name) fails Refused {
@@ -251,11 +261,7 @@ pub fn Room.leave(edit self, client: ClientId) {
   @set_presence(seat, :gone)
   @players[seat].code = none
   @announce("* {@players[seat].name} leaves.")
-  if @game is none {
-    @players.remove(seat)
-  } else if @playing().awaited() == seat {
-    @move_on(has_new_round: false)
-  }
+  if @game is none { @players.remove(seat) } else if @playing().awaited() == seat { @move_on() }
 }
 
 pub fn Room.lose_connection(edit self, client: ClientId) {
@@ -399,7 +405,8 @@ fn Room.take_move(edit self, client: ClientId, move: Move) fails Refused {
 
   (seat, action) = (@seat_of(client), @action_for(client, move))
   if @reopens_deal(seat, action) { return @warn_of_closed_deal(seat) }
-  @move_on(has_new_round: @play_own(seat, action))
+  @play_own(seat, action)
+  @move_on()
 }
 
 fn Room.reopens_deal(self, seat: Seat, action: Action) -> Bool {
@@ -433,12 +440,13 @@ fn Room.start(edit self) fails Refused {
   var rng = random.new(Random.below(Int.max_value()))
   @game = game.deal(player_count, edit rng)
   @closed_deals = [none; max_players]
+  @last_boards = [none, none, none, none]
   for seat in 0..player_count {
     @tell(seat, "The storm begins. Your birds have the letter {board.letter(seat)}.")
     @give_code(seat)
   }
 
-  @move_on(has_new_round: true)
+  @move_on()
 }
 
 // The only way that a code reaches a player. main.stet rules out the others.
@@ -506,11 +514,12 @@ pub fn Room.keep_time(edit self, now: MonotonicTime, turn_time: Duration) {
   seat = @playing().awaited()
   @announce("* {@players[seat].name} is out of time.")
   @closed_deals[seat] = @playing().agreement()
-  @move_on(has_new_round: @play_for(seat, @playing().default_action()))
+  @play_for(seat, @playing().default_action())
+  @move_on()
 }
 
 // Makes a move that a person typed.
-fn Room.play_own(edit self, seat: Seat, action: Action) -> Bool fails Refused {
+fn Room.play_own(edit self, seat: Seat, action: Action) fails Refused {
   proved require not @reopens_deal(seat, action)
   claim before Game.play(_, actor, played) {
     actor == seat and played == action and not Game.play called
@@ -532,38 +541,31 @@ fn Room.play_own(edit self, seat: Seat, action: Action) -> Bool fails Refused {
   }
 
   is_agreement = @playing().agreement() == action
-  has_new_round = @play(seat, action) catch reason {
-    fail Refused { reason: story.refusal(reason) }
-  }
+  @play(seat, action) catch reason { fail Refused { reason: story.refusal(reason) } }
 
   @closed_deals[seat] = if is_agreement { action } else { none }
-  has_new_round
 }
 
 // For a person, the server only ever passes or refuses, which moves no bird.
-fn Room.play_for(edit self, seat: Seat, action: Action) -> Bool {
+fn Room.play_for(edit self, seat: Seat, action: Action) {
   proved require @players.get(seat)?.presence == :bot or action is :pass | :decline
   claim before Game.play(_, actor, played) { actor == seat and played == action }
 
   @play(seat, action) catch _ { panic("the server's own moves are legal") }
 }
 
-// Makes one move and tells everyone what it did. Returns whether it ended a round.
-fn Room.play(edit self, seat: Seat, action: Action) -> Bool fails Refusal {
+// Makes one move and tells everyone what it did.
+fn Room.play(edit self, seat: Seat, action: Action) fails Refusal {
   edit current = @game else panic("a game is being played")
   outcome = current.play(seat, action)
   for listener in 0..@players.size {
     @show(Seat(listener), :deed(seat, outcome.deed))
     if outcome.gust is some(gust) { @show(Seat(listener), :gust(gust)) }
   }
-
-  outcome.gust is not none
 }
 
 // Plays for the bots and for those who have gone, until a person has to act or the game ends.
-// Everyone is shown the board when a round begins. A player is also shown it when they're awaited,
-// or if the birds are no longer where their last one has them.
-fn Room.move_on(edit self, has_new_round: Bool) {
+fn Room.move_on(edit self) {
   claim @is_live() and @are_boards_current()
   claim if @game is none { last Game.is_over returned true }
   claim if @game is not none { last Clock.monotonic returned now and @waiting_since == now }
@@ -578,18 +580,17 @@ fn Room.move_on(edit self, has_new_round: Bool) {
     room.players.get(seat)?.presence is some(:bot | :gone)
   }
 
-  var shows_everyone = has_new_round
   while not @playing().is_over() {
     invariant identical(self, old self) or Game.play returned _
 
     awaited = @playing().awaited()
     action = match @players[awaited].presence {
-      :here(_) | :away => return @wait_for(awaited, shows_everyone)
+      :here(_) | :away => return @wait_for(awaited)
       :gone => @playing().default_action()
       :bot => @bot_action(awaited)
     }
 
-    if @play_for(awaited, action) { shows_everyone = true }
+    @play_for(awaited, action)
   }
 
   for seat in 0..@players.size { @show(Seat(seat), :ending) }
@@ -607,21 +608,21 @@ fn Room.bot_action(self, seat: Seat) -> Action {
   bot.choose(@playing().view(seat))
 }
 
-fn Room.wait_for(edit self, awaited: Seat, shows_everyone: Bool) {
+// The awaited player is shown the board, and so is anyone whose last one is out of date.
+fn Room.wait_for(edit self, awaited: Seat) {
   claim @are_boards_current()
 
   @waiting_since = Clock.monotonic()
   for seat in 0..@players.size {
-    if shows_everyone or seat == awaited or @has_stale_board(Seat(seat)) {
-      @show(Seat(seat), :board)
-    }
-
+    if seat == awaited or @has_stale_board(Seat(seat)) { @show(Seat(seat), :board) }
     @prompt(Seat(seat))
   }
 }
 
 fn Room.has_stale_board(self, seat: Seat) -> Bool {
-  @players[seat].presence is :here(_) and @last_boards[seat] != @playing().cells()
+  if @players[seat].presence is not :here(_) { return false }
+  last = @last_boards[seat] else return true
+  last.round != @playing().round or last.cells != @playing().cells()
 }
 
 fn Room.prompt(edit self, seat: Seat) {

@@ -21,7 +21,7 @@ fn room_with(warmths: [(Str, Int)] = []) -> Room {
     Player { name: "bob", presence: :here(bob) },
   ]
   room.game = game_for_two(drawn(opening), all)
-  room.move_on(has_new_round: true)
+  room.move_on()
   _ = room.take_notices()
   room
 }

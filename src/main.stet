@@ -11,6 +11,7 @@ import ./code { Code }
 import ./game { Game }
 import ./lobby { Lobby, Shared }
 import ./room { Room }
+import ./sitting { Sitting }
 import ./talk
 
 // Warmth leaves a game only in a view. Each of these three has a claim about whose view it takes.
@@ -20,11 +21,17 @@ claim never uses Game.view except [Room.show, Room.action_for, Room.bot_action]
 // holder.
 claim never uses Code.expose except [Room.give_code]
 
-// Birds move only in Game.play. Each of these two has a claim about whose seat it plays for.
-claim never uses Game.play except [Room.play_own, Room.play_for]
-claim never uses Room.play_own except [Room.take_move]
-claim never uses Room.take_move except [Room.run]
-claim never uses Room.play_for except [Room.move_on, Room.keep_time]
+// Birds move only in Game.play. A person's move reaches it by one path, and the server's by
+// another.
+claim never uses Game.play except [Sitting.play_typed, Sitting.play_automatic]
+
+// Each step of a person's move has a claim that it's the one that they typed, for their own seat.
+claim never uses Sitting.play_typed except [Room.play_typed_move]
+claim never uses Room.play_typed_move except [Room.run]
+
+// Each step of the server's move has a claim about whose seat it plays for, or when.
+claim never uses Sitting.play_automatic except [Room.play_automatic_move]
+claim never uses Room.play_automatic_move except [Room.move_on, Room.keep_time]
 claim never uses Room.keep_time except [Lobby.keep_time]
 
 // Each step between a connection and its room is behind a claim that it's for the right client.

@@ -5,11 +5,11 @@ import ./board
 import ./bot
 import ./code { Code }
 import ./command { Move, Name, Refused, RoomCommand }
-import ./game { Action, Game, PlayerCount, Refusal, Seat, max_players }
-import ./hex { Cell }
+import ./game { Action, Game, Outcome, PlayerCount, Seat, max_players }
 import ./lobby { ClientId }
 import ./meaning
 import ./screens { Screen, draw }
+import ./sitting { LastBoard, Sitting }
 import ./story
 
 const away_turn_time = 15s
@@ -31,87 +31,89 @@ type Presence = here(ClientId) | away | gone | bot
 // Only `code` gets a seat back. Anyone can give any name, and a seat shows its birds' warmth.
 type Player { name: Text, presence: Presence, code: Code? = none }
 
-// The round and the birds' places, as a board showed them.
-data LastBoard { round: Size, cells: List<Cell> }
-
-// A player's position in `players` is their seat. `notices` collects what players have to be told,
-// until the lobby delivers it. `waiting_since` is when the awaited player was prompted, or when
-// the room was deserted. `allowances` has one for each seat, whoever is in it. `last_boards` has
-// the last board that was drawn for each seat in this game.
-//
-// Agreeing and offering are the same line. So `closed_deals` has, for each seat, the agreement that
-// its player last made or was too late to make, until they're warned of it or act again.
+// A player's position in `players` is their seat. `sitting` is none between games. `notices`
+// collects what players have to be told, until the lobby delivers it. `waiting_since` is when the
+// awaited player was prompted, or when the room was deserted. `allowances` has one for each seat,
+// whoever is in it.
 pub type Room {
   name: Name,
   players: List<Player> = [],
-  game: Game? = none,
+  sitting: Sitting? = none,
   notices: List<Notice> = [],
   waiting_since: MonotonicTime,
   allowances: [Bucket; max_players],
-  last_boards: [LastBoard?; max_players] = [none, none, none, none],
-  closed_deals: [Action?; max_players] = [none; max_players],
 }
   // While a game lasts, nobody changes seats, and only a ticket lets anyone take one over.
   claim every method except [rejoin, set_presence] {
-    if old @game is not none and @game is not none { has_no_newcomer(old @players, @players) }
+    if old @game() is not none and @game() is not none { has_no_newcomer(old @players, @players) }
   }
 
   // Nor is anyone counted as cut off or gone, except by these, for their own client.
   claim every method except [rejoin, leave, lose_connection, set_presence] {
-    if old @game is not none and @game is not none { @players == old @players }
+    if old @game() is not none and @game() is not none { @players == old @players }
   }
 
   // Without a move, a game stays just as it is, unless it's deserted and given up.
   claim every method {
-    if old @game is some(was) and not was.is_over() {
+    if old @game() is some(was) and not was.is_over() {
       Game.play returned _
-        or identical(@game, old @game)
-        or (@game is none and (old self).is_deserted())
+        or identical(@game(), old @game())
+        or (@game() is none and (old self).is_deserted())
     }
   }
 
   // Nobody can buy time. While anyone is waiting, the turn's clock restarts only after a move.
   claim every method except [move_on, wait_for] {
-    if old @game is not none and not (old self).is_deserted() and not @is_deserted() {
+    if old @game() is not none and not (old self).is_deserted() and not @is_deserted() {
       @waiting_since == old @waiting_since or Game.play returned _
     }
   }
 
   // Nor does anyone inherit a clock that's running down. After a move, it's set afresh.
-  claim every method except [play, play_own, play_for] {
-    @game is none
+  claim every method except [play_automatic_move] {
+    @game() is none
       or Game.play never returned _
       or (last Clock.monotonic returned now and @waiting_since == now)
   }
 
-  // Only these change the closed deals, so rejoining doesn't, and nor does a bot's move.
-  claim every method except [run, start, take_move, play_own, warn_of_closed_deal, keep_time] {
-    @closed_deals == old @closed_deals
+  // A game begins with no closed deals, and only a typed move or the clock changes them. So
+  // rejoining doesn't, and nor does a bot's move.
+  claim every method except [run, play_typed_move, keep_time] {
+    @game() is none or @closed_deals() == old @closed_deals()
   }
 
-  // The helpers that these two leave out are private, and their callers go on to `move_on`.
-  claim every method except [set_presence, play, play_own, play_for] {
+  // A room comes to rest waiting for a person, with everyone's board up to date. `set_presence` and
+  // `play_automatic_move` are private steps on the way there, and their callers do the rest.
+  claim every method except [set_presence, play_automatic_move] {
     if (old self).is_live() { @is_live() }
   }
 
-  claim every method except [set_presence, play, play_own, play_for] {
+  claim every method except [set_presence, play_automatic_move] {
     if (old self).are_boards_current() { @are_boards_current() }
   }
 
-// Spots are numbered from where the birds stand. So while a game waits, that has to be where they
-// were on each connected player's last board.
+spec fn Room.closed_deals(self) -> [Action?; max_players] {
+  @sitting?.closed_deals else [none; max_players]
+}
+
+// Spots are numbered from where the birds stand. So while a game waits, each connected player's
+// last board has to be of this round, with the birds where they are.
 spec fn Room.are_boards_current(self) -> Bool {
-  current = @game else return true
+  current = @sitting else return true
   every seat in 0..max_players {
     if @players.get(seat)?.presence is some(:here(_)) {
-      @last_boards[seat] == LastBoard { round: current.round, cells: current.cells() }
+      current.last_boards[seat] == board_of(current.game)
     }
   }
 }
 
+spec fn board_of(current: Game) -> LastBoard {
+  LastBoard { round: current.round, cells: current.cells() }
+}
+
 // A room never waits on a game that's over, for a bot, or for a player who has gone.
 spec fn Room.is_live(self) -> Bool {
-  current = @game else return true
+  current = @game() else return true
   not current.is_over() and @players.get(current.awaited())?.presence is some(:here(_) | :away)
 }
 
@@ -148,8 +150,12 @@ pub fn Room.deserted_since(self) -> MonotonicTime? {
 }
 
 pub fn Room.summary(self) -> Text {
-  "{@names().join(", ")} ({if @game is none { "waiting to start" } else { "playing" }})"
+  "{@names().join(", ")} ({if @game() is none { "waiting to start" } else { "playing" }})"
 }
+
+fn Room.game(self) -> read Game? { @sitting?.game }
+
+fn Room.playing(self) -> read Game { @game() else panic("a game is being played") }
 
 fn Room.names(self) -> List<Text> { @players.map(player => copy player.name) }
 
@@ -197,21 +203,19 @@ fn Room.spend_allowance(edit self, seat: Int) fails Refused {
 
 // The only way that anything drawn from a view reaches a player. main.stet rules out the others.
 fn Room.show(edit self, seat: Seat, screen: Screen) {
-  claim old @game is some(current)
+  claim old @game() is some(current)
     and has_told(old self, self, seat, draw(current.view(seat), (old self).names(), screen))
-  claim if screen is :board and @game is some(current) {
-    @last_boards == (old @last_boards).with_item_at(seat, LastBoard {
-      round: current.round,
-      cells: current.cells(),
-    })
-  } else {
-    @last_boards == old @last_boards
-  }
+  claim old @sitting is some(was)
+    and @sitting is some(now)
+    and now.last_boards
+      == if screen is :board {
+        was.last_boards.with_item_at(seat, board_of(now.game))
+      } else {
+        was.last_boards
+      }
 
   @tell(seat, draw(@playing().view(seat), @names(), screen))
-  if screen is :board {
-    @last_boards[seat] = LastBoard { round: @playing().round, cells: @playing().cells() }
-  }
+  if screen is :board and edit @sitting is some(current) { current.note_board(seat) }
 }
 
 pub fn Room.join(edit self, client: ClientId, name: Name) fails Refused {
@@ -232,7 +236,7 @@ pub fn Room.join(edit self, client: ClientId, name: Name) fails Refused {
 }
 
 fn Room.add(edit self, take player: Player) fails Refused {
-  if @game is not none { fail Refused { reason: "That room's game has begun." } }
+  if @game() is not none { fail Refused { reason: "That room's game has begun." } }
 
   if @players.size >= max_players { fail Refused { reason: "That room is full." } }
   @spend_allowance(@players.size)
@@ -255,19 +259,19 @@ spec fn has_stepped_out(
 }
 
 pub fn Room.leave(edit self, client: ClientId) {
-  claim if @game is not none { has_stepped_out(old @players, @players, client, :gone) }
+  claim if @game() is not none { has_stepped_out(old @players, @players, client, :gone) }
 
   seat = @seat_of(client)
   @set_presence(seat, :gone)
   @players[seat].code = none
   @announce("* {@players[seat].name} leaves.")
-  if @game is none { @players.remove(seat) } else if @playing().awaited() == seat { @move_on() }
+  if @game() is none { @players.remove(seat) } else if @playing().awaited() == seat { @move_on() }
 }
 
 pub fn Room.lose_connection(edit self, client: ClientId) {
-  claim if @game is not none { has_stepped_out(old @players, @players, client, :away) }
+  claim if @game() is not none { has_stepped_out(old @players, @players, client, :away) }
 
-  if @game is none { return @leave(client) }
+  if @game() is none { return @leave(client) }
   seat = @seat_of(client)
   @set_presence(seat, :away)
   @announce("* {@players[seat].name} has lost their connection.")
@@ -316,25 +320,23 @@ pub fn Room.rejoin(edit self, client: ClientId, ticket: Ticket) fails Refused {
   @spend_allowance(ticket.seat)
   @set_presence(ticket.seat, :here(client))
   @announce("* {@players[ticket.seat].name} is back.")
-  if @game is none { return }
+  if @game() is none { return }
   @show(ticket.seat, :board)
   @prompt(ticket.seat)
 }
 
 pub fn Room.run(edit self, client: ClientId, order: RoomCommand) fails Refused {
-  claim before Room.take_move(_, mover, move) { mover == client and order == :play(move) }
-  claim Room.take_move.calls.size <= 1
-  claim if succeeds and order is :play(_) { Room.take_move returned _ }
+  claim before Room.play_typed_move(_, mover, move) { mover == client and order == :play(move) }
+  claim Room.play_typed_move.calls.size <= 1
+  claim if succeeds and order is :play(_) { Room.play_typed_move returned _ }
   claim if fails { identical(self, old self) }
 
-  // Only a move, or a new game, makes the room forget a deal.
-  claim @closed_deals == old @closed_deals
-    or order is :play(_)
-    or (order is :start and old @game is none)
+  // No command but a move changes the closed deals.
+  claim order is :play(_) or @closed_deals() == old @closed_deals()
 
   // A try changes nothing, not even the turn's clock. In a game, it has one answer, for its sender.
   claim if order is :trial(_, _) {
-    identical(self, Room { ..old self, notices: @notices }) and succeeds == (@game is not none)
+    identical(self, Room { ..old self, notices: @notices }) and succeeds == (@game() is not none)
   }
 
   claim if succeeds and order is :trial(_, _) {
@@ -344,7 +346,7 @@ pub fn Room.run(edit self, client: ClientId, order: RoomCommand) fails Refused {
   }
 
   seat = @seat_of(client)
-  if @game is none and order is :look | :score | :moves(_) | :trial(_, _) | :play(_) {
+  if @game() is none and order is :look | :score | :moves(_) | :trial(_, _) | :play(_) {
     fail Refused { reason: "The game hasn't begun. Type: start" }
   }
 
@@ -365,13 +367,14 @@ pub fn Room.run(edit self, client: ClientId, order: RoomCommand) fails Refused {
     :score => @show(seat, :standings)
     :moves(bird) => @show(seat, :moves(bird))
     :trial(bird, spot) => @show(seat, :trial(bird, spot))
-    :play(move) => @take_move(client, move)
+    :play(move) => @play_typed_move(client, move)
   }
 }
 
-// A move that a person typed is made once, and for their own seat.
-fn Room.take_move(edit self, client: ClientId, move: Move) fails Refused {
-  claim before Room.play_own(_, seat, action) {
+// Makes the move that a person typed, or warns them that its deal is over.
+fn Room.play_typed_move(edit self, client: ClientId, move: Move) fails Refused {
+  // It's made once, and for their own seat.
+  claim before Sitting.play_typed(_, seat, action) {
     (old self).is_seated(client, seat)
       and last Room.action_for(_, reader, typed) returned meant
       and reader == client
@@ -379,48 +382,49 @@ fn Room.take_move(edit self, client: ClientId, move: Move) fails Refused {
       and meant == action
   }
 
-  claim Room.play_own.calls.size <= 1
+  claim Sitting.play_typed.calls.size <= 1
   claim if fails { identical(self, old self) }
 
   // If it's neither made nor failed, it would have offered a closed deal afresh. Its sender is
   // warned, once, and nothing else changes.
-  claim if succeeds and Room.play_own never returned _ {
-    last Room.action_for returned action and any seat: Seat {
-      (old self).is_seated(client, seat)
-        and (old self).reopens_deal(seat, action)
-        and has_told(old self, self, seat, story.deal_is_over)
-        and @closed_deals[seat] is none
-        and identical(self, Room { ..old self, notices: @notices, closed_deals: @closed_deals })
-    }
+  claim if succeeds and Sitting.play_typed never returned :played(_) {
+    last Room.action_for returned action
+      and old @sitting is some(was)
+      and @sitting is some(now)
+      and identical(self, Room { ..old self, notices: @notices, sitting: @sitting })
+      and identical(now.game, was.game)
+      and now.last_boards == was.last_boards
+      and any seat: Seat {
+        (old self).is_seated(client, seat)
+          and was.reopens_deal(seat, action)
+          and has_told(old self, self, seat, story.deal_is_over)
+          and now.closed_deals[seat] is none
+      }
   }
 
-  // Agreeing to an offer that's standing is never warned of, and is on record afterward.
-  claim if succeeds and old @game is some(was) and last Room.action_for returned action {
-    was.agreement() != action or @closed_deals[was.awaited()] == action
+  // Agreeing to an offer that's standing is never warned of, and is remembered if the game goes on.
+  claim if succeeds and old @game() is some(was) and last Room.action_for returned action {
+    was.agreement() != action or @game() is none or @closed_deals()[was.awaited()] == action
   }
 
-  claim every seat in 0..max_players {
-    (old self).is_seated(client, seat) or @closed_deals[seat] == (old @closed_deals)[seat]
+  claim @game() is none or every seat in 0..max_players {
+    (old self).is_seated(client, seat) or @closed_deals()[seat] == (old @closed_deals())[seat]
   }
 
   (seat, action) = (@seat_of(client), @action_for(client, move))
-  if @reopens_deal(seat, action) { return @warn_of_closed_deal(seat) }
-  @play_own(seat, action)
-  @move_on()
-}
+  edit current = @sitting else panic("a game is being played")
+  typed = current.play_typed(seat, action) catch reason {
+    fail Refused { reason: story.refusal(reason) }
+  }
 
-fn Room.reopens_deal(self, seat: Seat, action: Action) -> Bool {
-  current = @game else return false
-  current.awaited() == seat and current.agreement() is none and @closed_deals[seat] == action
+  match typed {
+    :deal_is_over => @tell(seat, story.deal_is_over)
+    :played(outcome) => {
+      @announce_outcome(seat, outcome)
+      @move_on()
+    }
+  }
 }
-
-// This doesn't fail as other refusals do, since that would undo forgetting the deal.
-fn Room.warn_of_closed_deal(edit self, seat: Seat) {
-  @closed_deals[seat] = none
-  @tell(seat, story.deal_is_over)
-}
-
-fn Room.playing(self) -> read Game { @game else panic("a game is being played") }
 
 fn Room.action_for(self, client: ClientId, move: Move) -> Action fails Refused {
   // Its refusal goes back to the client, so it mustn't depend on any view but theirs.
@@ -433,14 +437,12 @@ fn Room.action_for(self, client: ClientId, move: Move) -> Action fails Refused {
 }
 
 fn Room.start(edit self) fails Refused {
-  if @game is not none { fail Refused { reason: "The game has already begun." } }
+  if @game() is not none { fail Refused { reason: "The game has already begun." } }
 
   player_count = PlayerCount.of(@players.size)
     else fail Refused { reason: "It takes two to huddle. Wait for a friend, or type: bot" }
   var rng = random.new(Random.below(Int.max_value()))
-  @game = game.deal(player_count, edit rng)
-  @closed_deals = [none; max_players]
-  @last_boards = [none, none, none, none]
+  @sitting = Sitting(game.deal(player_count, edit rng))
   for seat in 0..player_count {
     @tell(seat, "The storm begins. Your birds have the letter {board.letter(seat)}.")
     @give_code(seat)
@@ -466,12 +468,12 @@ fn how_to_rejoin(room: Name, own: Code) -> Text {
 
 pub fn Room.is_overdue(self, now: MonotonicTime, turn_time: Duration) -> Bool {
   // While anyone is waiting, no turn lasts longer than `turn_time`, or 15 s for one who is cut off.
-  claim if @game is some(current) and not @is_deserted() {
+  claim if @game() is some(current) and not @is_deserted() {
     is_away = @players.get(current.awaited())?.presence == :away
     result == (now - @waiting_since >= turn_time or (is_away and now - @waiting_since >= 15s))
   }
 
-  if @game is none { return false }
+  if @game() is none { return false }
   now - @waiting_since
     >= if @is_deserted() {
       deserted_game_time
@@ -491,75 +493,51 @@ pub fn Room.keep_time(edit self, now: MonotonicTime, turn_time: Duration) {
   }
 
   // Only that one turn is taken from a person who may yet act.
-  claim before Room.play_for(room, seat, _) {
+  claim before Room.play_automatic_move(room, seat, _) {
     room.players.get(seat)?.presence is some(:bot | :gone) or not Game.play called
   }
 
-  // The agreement that they were too late to make is recorded, and other players' records stay.
-  claim every seat in 0..max_players {
-    @closed_deals[seat]
-      == if Game.play called and old @game is some(was) and was.awaited() == seat {
+  // The agreement that they were too late to make is remembered, and others' closed deals stay.
+  claim @game() is none or every seat in 0..max_players {
+    @closed_deals()[seat]
+      == if Game.play called and old @game() is some(was) and was.awaited() == seat {
         was.agreement()
       } else {
-        (old @closed_deals)[seat]
+        (old @closed_deals())[seat]
       }
   }
 
   if not @is_overdue(now, turn_time) { return }
   if @is_deserted() {
-    @game = none
+    @sitting = none
     return @players.clear()
   }
 
+  edit current = @sitting else panic("a game is being played")
+  current.note_out_of_time()
   seat = @playing().awaited()
   @announce("* {@players[seat].name} is out of time.")
-  @closed_deals[seat] = @playing().agreement()
-  @play_for(seat, @playing().default_action())
+  @play_automatic_move(seat, @playing().default_action())
   @move_on()
 }
 
-// Makes a move that a person typed.
-fn Room.play_own(edit self, seat: Seat, action: Action) fails Refused {
-  proved require not @reopens_deal(seat, action)
-  claim before Game.play(_, actor, played) {
-    actor == seat and played == action and not Game.play called
-  }
-
-  claim if succeeds { Game.play returned _ }
-
-  // Nobody is put a new offer in the words of its sender's closed deal.
-  claim every Game.play returned outcome {
-    if outcome.deed is :asked(offer) and not offer.is_counter {
-      (old @closed_deals)[seat] != :swap(offer.asker, offer.asked, offer.price)
-    }
-  }
-
-  // An agreement is recorded, and any other move clears the record.
-  claim if succeeds {
-    old @game is some(was)
-      and @closed_deals[seat] == if was.agreement() == action { some(action) } else { none }
-  }
-
-  is_agreement = @playing().agreement() == action
-  @play(seat, action) catch reason { fail Refused { reason: story.refusal(reason) } }
-
-  @closed_deals[seat] = if is_agreement { action } else { none }
-}
-
-// For a person, the server only ever passes or refuses, which moves no bird.
-fn Room.play_for(edit self, seat: Seat, action: Action) {
+// Makes a bot's move, or one for a person who has gone or is out of time. For a person, the server
+// only ever passes or refuses, which moves no bird.
+fn Room.play_automatic_move(edit self, seat: Seat, action: Action) {
   proved require @players.get(seat)?.presence == :bot or action is :pass | :decline
   claim before Game.play(_, actor, played) { actor == seat and played == action }
 
-  @play(seat, action) catch _ { panic("the server's own moves are legal") }
+  edit current = @sitting else panic("a game is being played")
+  outcome = current.play_automatic(seat, action)
+  @announce_outcome(seat, outcome)
 }
 
-// Makes one move and tells everyone what it did.
-fn Room.play(edit self, seat: Seat, action: Action) fails Refusal {
-  edit current = @game else panic("a game is being played")
-  outcome = current.play(seat, action)
+// Tells everyone what a move did, and what the wind did if it ended the round.
+fn Room.announce_outcome(edit self, actor: Seat, outcome: Outcome) {
+  claim identical(@sitting, old @sitting)
+
   for listener in 0..@players.size {
-    @show(Seat(listener), :deed(seat, outcome.deed))
+    @show(Seat(listener), :deed(actor, outcome.deed))
     if outcome.gust is some(gust) { @show(Seat(listener), :gust(gust)) }
   }
 }
@@ -567,16 +545,16 @@ fn Room.play(edit self, seat: Seat, action: Action) fails Refusal {
 // Plays for the bots and for those who have gone, until a person has to act or the game ends.
 fn Room.move_on(edit self) {
   claim @is_live() and @are_boards_current()
-  claim if @game is none { last Game.is_over returned true }
-  claim if @game is not none { last Clock.monotonic returned now and @waiting_since == now }
+  claim if @game() is none { last Game.is_over returned true }
+  claim if @game() is not none { last Clock.monotonic returned now and @waiting_since == now }
 
   // `leave` needs this to show that it buys nobody any time.
-  claim if old @game is some(was) and (old @players).get(was.awaited())?.presence == :gone {
+  claim if old @game() is some(was) and (old @players).get(was.awaited())?.presence == :gone {
     @waiting_since == old @waiting_since or Game.play returned _
   }
 
   // It never takes a turn from a person who may yet act.
-  claim before Room.play_for(room, seat, _) {
+  claim before Room.play_automatic_move(room, seat, _) {
     room.players.get(seat)?.presence is some(:bot | :gone)
   }
 
@@ -590,13 +568,13 @@ fn Room.move_on(edit self) {
       :bot => @bot_action(awaited)
     }
 
-    @play_for(awaited, action)
+    @play_automatic_move(awaited, action)
   }
 
   for seat in 0..@players.size { @show(Seat(seat), :ending) }
 
   @announce("To play again, type: start")
-  @game = none
+  @sitting = none
   @players.retain(player => player.presence is :here(_) | :bot)
 }
 
@@ -620,9 +598,9 @@ fn Room.wait_for(edit self, awaited: Seat) {
 }
 
 fn Room.has_stale_board(self, seat: Seat) -> Bool {
-  if @players[seat].presence is not :here(_) { return false }
-  last = @last_boards[seat] else return true
-  last.round != @playing().round or last.cells != @playing().cells()
+  @players[seat].presence is :here(_)
+    and @sitting is some(current)
+    and not current.has_current_board(seat)
 }
 
 fn Room.prompt(edit self, seat: Seat) {

@@ -5,6 +5,7 @@ import ./drawings { drawn, opening }
 import ./game { game_for_two, play_out_round }
 import ./huddle { BirdId }
 import ./screens { agreeing_line, board_count, gives_loss, map_in }
+import ./sitting { with_game }
 import ./view { View }
 
 const ann = ClientId(1)
@@ -20,7 +21,7 @@ fn room_with(warmths: [(Str, Int)] = []) -> Room {
     Player { name: "ann", presence: :here(ann) },
     Player { name: "bob", presence: :here(bob) },
   ]
-  room.game = game_for_two(drawn(opening), all)
+  room.sitting = Sitting(game_for_two(drawn(opening), all))
   room.move_on()
   _ = room.take_notices()
   room
@@ -49,7 +50,7 @@ fn Room.ask(self, client: ClientId, line: Str) -> Text {
   var after = self
   [notice] = after.type_line(client, line) else panic("there's just one answer")
   expect notice.to == client
-  expect after.game == @game and after.waiting_since == @waiting_since
+  expect after.game() == @game() and after.waiting_since == @waiting_since
   notice.text
 }
 
@@ -195,14 +196,14 @@ test "a shuffle that can't be made is refused as its owner's move would be" {
 
 test "a try says when the huddle would split" {
   var room = room_with()
-  room.game = game_for_two(drawn("a b c d e f g h i j k l"), List.filled(12, Size(41)))
+  room.sitting = Sitting(game_for_two(drawn("a b c d e f g h i j k l"), List.filled(12, Size(41))))
   expect room.ask(each(ann, bob), "try A2 1") == "That bird can't leave, or the huddle would split."
 }
 
 test "moves says only that the huddle would split, whether or not the bird has its egg" {
   var room = room_with(), warmths = List.filled(12, Size(41))
   warmths[1] = each(41, 0)
-  room.game = game_for_two(drawn("a b c d e f g h i j k l"), warmths)
+  room.sitting = Sitting(game_for_two(drawn("a b c d e f g h i j k l"), warmths))
   expect room.ask(ann, "moves A2") == "A2 can't shuffle: the huddle would split."
 }
 
@@ -243,7 +244,7 @@ test "all through a game, a try foretells what the wind then does" (
 ) {
   var rng = random.new(seed), room = started(player_count, people: player_count)
   _ = room.take_notices()
-  while room.game is some(current) {
+  while room.game() is some(current) {
     (seat, watcher) = (current.awaited(), Seat(rng.below(player_count)))
     seen = current.view(seat)
     mover = rng.choice(seen.flock(seat)) else panic("a player has birds")
@@ -266,7 +267,7 @@ const deal_is_over = "That deal is over. To offer it afresh, type it again."
 fn Room.expect_warning(edit self, client: ClientId, line: Str) {
   before = copy self
   expect @type_line(client, line) == [Notice { to: client, text: deal_is_over }]
-  expect @game == before.game and @waiting_since == before.waiting_since
+  expect @game() == before.game() and @waiting_since == before.waiting_since
   @expect_offer(client, line)
 }
 
@@ -342,7 +343,7 @@ test "in any game, just those lines that repeat a deal that's over are warned of
   var rng = random.new(seed)
   people = rng.between(1, player_count)
   var room = started(player_count, people), deals = List.filled(people, LastDeal {})
-  while room.game is not none {
+  while room.game() is not none {
     current = copy room.playing()
     seat = current.awaited()
     seen = current.view(seat)
@@ -374,11 +375,11 @@ test "in any game, just those lines that repeat a deal that's over are warned of
     notices = room.type_line(ClientId(seat), line)
     if deals[seat].is_owed_warning and line == deals[seat].line {
       expect notices == [Notice { to: ClientId(seat), text: deal_is_over }]
-      expect room.game == current and room.waiting_since == waiting_since
+      expect room.game() == current and room.waiting_since == waiting_since
       deals[seat].is_owed_warning = false
     } else {
       expect notices[0].text != deal_is_over
-      if room.game != current {
+      if room.game() != current {
         deals[seat].is_owed_warning = is_answering and line == deals[seat].line
       }
     }
@@ -389,9 +390,9 @@ test "a new game has no deals that are over" {
   var room = room_with()
   _ = room.type_line(ann, "swap A5 B6 get 2")
   _ = room.type_line(bob, "swap B6 A5 pay 2")
-  room.game = none
+  room.sitting = none
   _ = room.type_line(ann, "start")
-  room.game = room_with().game
+  room.sitting = with_game(room.sitting else panic("it has begun"), room_with().playing())
   _ = room.type_line(ann, "pass")
   room.expect_offer(bob, "swap B6 A5 pay 2")
 }
@@ -427,7 +428,7 @@ test "in any game, each player's last board has the spots as they are, and none 
   people = rng.between(1, player_count)
   var room = started(player_count, people), maps = List.filled(people, Text())
   var notices = room.take_notices(), has_moved_on = true
-  while room.game is not none and not room.is_finished() {
+  while room.game() is not none and not room.is_finished() {
     current = copy room.playing()
     awaited = current.awaited()
     for seat in 0..people {
@@ -454,7 +455,7 @@ test "in any game, each player's last board has the spots as they are, and none 
     }
 
     notices = room.take_notices()
-    has_moved_on = room.game != current
+    has_moved_on = room.game() != current
   }
 }
 
@@ -475,10 +476,11 @@ test "no screen gives a loss for a bird with no egg, and moves has just the spot
   seed: u32,
 ) {
   var rng = random.new(seed), room = room_with()
-  room.game =
+  room.sitting = Sitting(
     game_for_two(drawn(opening), has_eggs.map(has_egg => Size(if has_egg { 41 } else { 0 })))
+  )
   for _ in 0..30 {
-    seen = (room.game else break).view(room.playing().awaited())
+    seen = (room.game() else break).view(room.playing().awaited())
     bird = BirdId(rng.below(12))
     (name, asker) = (board.bird_name(seen, bird), [ann, bob][rng.below(2)])
     listing = room.ask(asker, "moves {name}")

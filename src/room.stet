@@ -18,8 +18,9 @@ const deserted_game_time = 30m
 // A little looser than a connection's pace in talk.stet, so that one connection never meets it.
 const seat_pace = BucketLimit { n: 10, per: 1s, burst: 60 }
 
-// A person's name has no hyphen, so nobody can take one of these.
-const bot_names: List<Text> = ["pip-bot", "tux-bot", "floe-bot", "krill-bot"]
+// There's one for each seat but that of the person who adds them. A person's name has no hyphen, so
+// nobody can take one of these.
+const bot_names: List<Text> = ["pip-bot", "tux-bot", "floe-bot"]
 
 // Something for one client to be sent.
 pub data Notice { to: ClientId, text: Text }
@@ -231,14 +232,25 @@ pub fn Room.join(edit self, client: ClientId, name: Name) fails Refused {
     fail Refused { reason: "Someone in that room already has your name." }
   }
 
+  @check_has_free_seat()
   @add(Player { name, presence: :here(client), code: Code.new() })
   @tell(@seat_of(client), "Wait for friends or type bot to add a computer player. Then type start.")
 }
 
-fn Room.add(edit self, take player: Player) fails Refused {
-  if @game() is not none { fail Refused { reason: "That room's game has begun." } }
+fn Room.add_bot(edit self) fails Refused {
+  @check_has_free_seat()
+  name = bot_names.first_where(each => not @names().has(each)) else panic("a person has a seat")
+  @add(Player { name, presence: :bot })
+}
 
+fn Room.check_has_free_seat(self) fails Refused {
+  if @game() is not none { fail Refused { reason: "That room's game has begun." } }
   if @players.size >= max_players { fail Refused { reason: "That room is full." } }
+}
+
+fn Room.add(edit self, take player: Player) fails Refused {
+  proved require @game() is none and @players.size < max_players
+
   @spend_allowance(@players.size)
   name = copy player.name
   @players.push(player)
@@ -355,10 +367,7 @@ pub fn Room.run(edit self, client: ClientId, order: RoomCommand) fails Refused {
       @spend_allowance(seat)
       @announce(story.speech(@players[seat].name, message))
     }
-    :add_bot => {
-      name = bot_names.first_where(each => not @names().has(each)) else panic("a person has a seat")
-      @add(Player { name, presence: :bot })
-    }
+    :add_bot => @add_bot()
     :start => @start()
     :look => {
       @show(seat, :board)

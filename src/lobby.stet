@@ -66,45 +66,40 @@ fn Lobby.dismiss(edit self, edit tx: Tx, id: ClientId, text: Str) {
   @clients.at_to_edit(id).outbox.is_last = true
 }
 
-fn Lobby.add_client(edit self, name: Name) -> ClientId {
+fn Lobby.next_id(edit self) -> ClientId {
   @arrivals += 1
-  id = ClientId(@arrivals)
-  @clients.put(id, Client { name })
-  id
+  ClientId(@arrivals)
 }
 
 pub fn Lobby.arrive(edit self, edit tx: Tx, name: Name) -> ClientId {
   claim Int(result) == @arrivals and @arrivals == old @arrivals + 1
 
-  id = @add_client(name)
+  id = @next_id()
+  @clients.put(id, Client { name })
   @tell(edit tx, id, "Welcome, {name}. Type rules to learn the game, or help for the commands.")
   @tell(edit tx, id, "To play, type join and any name for a room, as in: join floe")
   id
 }
 
-// A client that begins by rejoining has no welcome, and takes its seat's name.
-pub fn Lobby.arrive_by_code(edit self, edit tx: Tx, name: Name, code: Str) -> ClientId
+// A client that begins by rejoining has no welcome. If it's refused for any reason, it never
+// arrives, and so has no outbox to be told in. Failing leaves it to talk.stet to tell it and close.
+pub fn Lobby.arrive_by_code(edit self, edit tx: Tx, room_name: Name, code: Str) -> ClientId
     fails Refused {
   claim if succeeds { Int(result) == @arrivals and @arrivals == old @arrivals + 1 }
-  claim before Room.rejoin(room, client, ticket) {
-    Int(client) == old @arrivals + 1
-      and last Room.check_code(checked, guess) returned found
-      and guess == code
-      and found == ticket
-      and identical(checked, room)
+  claim before Lobby.rejoin(_, _, client, _, guess) {
+    Int(client) == old @arrivals + 1 and guess == code
   }
 
-  ticket = @rooms.get(name)?.check_code(code) else fail Refused { reason: wrong_code }
-  id = @add_client(ticket.name)
-  @take_seat(edit tx, id, name, ticket)
+  id = @next_id()
+  @rejoin(edit tx, id, room_name, code) catch WrongCode(_) { fail Refused { reason: wrong_code } }
   id
 }
 
 pub fn Lobby.disconnect(edit self, edit tx: Tx, id: ClientId) {
   claim before Room.lose_connection(_, client) { client == id }
 
-  if @clients.get(id)?.room is some(name) {
-    @change_room(edit tx, name, (edit room) => room.lose_connection(id))
+  if @clients.get(id)?.room is some(room_name) {
+    @change_room(edit tx, room_name, (edit room) => room.lose_connection(id))
   }
 
   @clients.remove(id)
@@ -116,13 +111,8 @@ pub fn Lobby.run(edit self, edit tx: Tx, id: ClientId, request: Command) fails R
   claim before Room.run(_, client, order) { client == id and request == :in_room(order) }
   claim before Room.join(_, client, _) { client == id }
   claim before Room.leave(_, client) { client == id }
-  claim before Room.rejoin(room, client, ticket) {
-    client == id
-      and request is :rejoin(_, code)
-      and last Room.check_code(checked, guess) returned found
-      and guess == code
-      and found == ticket
-      and identical(checked, room)
+  claim before Lobby.rejoin(_, _, client, _, guess) {
+    client == id and request is :rejoin(_, code) and guess == code
   }
 
   if @clients.at(id).outbox.is_last { return }  // It was dismissed while this line was arriving.
@@ -130,8 +120,13 @@ pub fn Lobby.run(edit self, edit tx: Tx, id: ClientId, request: Command) fails R
     :help => @tell(edit tx, id, help.commands)
     :rules => @tell(edit tx, id, help.rules)
     :rooms => @tell(edit tx, id, @room_list())
-    :join(name) => @join(edit tx, id, name)
-    :rejoin(name, code) => @rejoin(edit tx, id, name, code)
+    :join(room_name) => @join(edit tx, id, room_name)
+    :rejoin(room_name, code) => {
+      @check_is_free(id)
+
+      // A wrong code ends the connection here too. Failing wouldn't, for a client that has arrived.
+      @rejoin(edit tx, id, room_name, code) catch WrongCode(_) { @dismiss(edit tx, id, wrong_code) }
+    }
     :in_room(order) => @change_room(edit tx, @room_of(id), (edit room) => room.run(id, order))
     :leave => {
       @leave(edit tx, id)
@@ -149,13 +144,13 @@ pub fn Lobby.overdue_rooms(self, turn_time: Duration) -> List<Name> {
   @rooms.keys_where((_, room) => room.is_overdue(now, turn_time))
 }
 
-pub fn Lobby.keep_time(edit self, edit tx: Tx, name: Name, turn_time: Duration) {
+pub fn Lobby.keep_time(edit self, edit tx: Tx, room_name: Name, turn_time: Duration) {
   claim before Room.keep_time(_, now, allowed) {
     allowed == turn_time and last Clock.monotonic returned time and time == now
   }
 
-  if not @rooms.has(name) { return }  // It may have closed since it was found to be overdue.
-  @change_room(edit tx, name, (edit room) => room.keep_time(Clock.monotonic(), turn_time))
+  if not @rooms.has(room_name) { return }  // It may have closed since it was found to be overdue.
+  @change_room(edit tx, room_name, (edit room) => room.keep_time(Clock.monotonic(), turn_time))
 }
 
 fn Lobby.room_of(self, id: ClientId) -> Name fails Refused {
@@ -163,25 +158,25 @@ fn Lobby.room_of(self, id: ClientId) -> Name fails Refused {
 }
 
 // Every change to a room goes through here, so that its players hear of it.
-fn Lobby.change_room<E>(edit self, edit tx: Tx, name: Name, change: fn(edit Room) fails E) {
+fn Lobby.change_room<E>(edit self, edit tx: Tx, room_name: Name, change: fn(edit Room) fails E) {
   claim before Lobby.tell(_, _, id, text) {
     last Room.take_notices returned notices
       and any notice in notices { notice.to == id and notice.text == text }
   }
 
-  edit room = @rooms.at_to_edit(name)
+  edit room = @rooms.at_to_edit(room_name)
   change(edit room)
   notices = room.take_notices()
-  if room.is_finished() { @rooms.remove(name) }
+  if room.is_finished() { @rooms.remove(room_name) }
   for notice in notices { @tell(edit tx, notice.to, notice.text) }
 }
 
-fn Lobby.join(edit self, edit tx: Tx, id: ClientId, name: Name) fails Refused {
+fn Lobby.join(edit self, edit tx: Tx, id: ClientId, room_name: Name) fails Refused {
   @check_is_free(id)
-  if not @rooms.has(name) { @open_room(name) }
+  if not @rooms.has(room_name) { @open_room(room_name) }
   player_name = @clients.at(id).name
-  @change_room(edit tx, name, (edit room) => room.join(id, player_name))
-  @clients.at_to_edit(id).room = name
+  @change_room(edit tx, room_name, (edit room) => room.join(id, player_name))
+  @clients.at_to_edit(id).room = room_name
 }
 
 fn Lobby.check_is_free(self, id: ClientId) fails Refused {
@@ -189,25 +184,33 @@ fn Lobby.check_is_free(self, id: ClientId) fails Refused {
 }
 
 // Deserted games can't shut new players out, since the oldest one makes way.
-fn Lobby.open_room(edit self, name: Name) {
+fn Lobby.open_room(edit self, room_name: Name) {
   if @rooms.size() >= max_rooms {
     deserted = @rooms.keys().filter_map(key => (try @rooms.at(key).deserted_since(), copy key))
     (_, oldest) = deserted.min() else panic("there are more rooms than clients")
     @rooms.remove(oldest)
   }
 
-  @rooms.put(name, Room(name))
+  @rooms.put(room_name, Room(room_name))
 }
 
-fn Lobby.rejoin(edit self, edit tx: Tx, id: ClientId, name: Name, code: Str) fails Refused {
-  @check_is_free(id)
-  ticket = @rooms.get(name)?.check_code(code) else return @dismiss(edit tx, id, wrong_code)
-  @take_seat(edit tx, id, name, ticket)
-}
+type WrongCode {}
 
-fn Lobby.take_seat(edit self, edit tx: Tx, id: ClientId, name: Name, ticket: Ticket) fails Refused {
-  @change_room(edit tx, name, (edit room) => room.rejoin(id, ticket))
-  @clients.at_to_edit(id).room = name
+// Gives a client the seat that has this code. One that gave no name takes the seat's.
+fn Lobby.rejoin(edit self, edit tx: Tx, id: ClientId, room_name: Name, code: Str)
+    fails WrongCode | Refused {
+  claim before Room.rejoin(room, client, ticket) {
+    client == id
+      and last Room.check_code(checked, guess) returned found
+      and guess == code
+      and found == ticket
+      and identical(checked, room)
+  }
+
+  ticket = @rooms.get(room_name)?.check_code(code) else fail WrongCode {}
+  if not @clients.has(id) { @clients.put(id, Client { name: ticket.name }) }
+  @change_room(edit tx, room_name, (edit room) => room.rejoin(id, ticket))
+  @clients.at_to_edit(id).room = room_name
 
   // The server may not have noticed yet that the old connection is dead.
   if ticket.holder is some(holder) {

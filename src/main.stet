@@ -39,7 +39,8 @@ claim never uses talk.handle_line except [talk.handle_connection]
 claim never uses Lobby.run except [talk.handle_line]
 claim never uses Lobby.take_outbox except [talk.handle_connection]
 claim never uses Room.run except [Lobby.run]
-claim never uses Room.rejoin except [Lobby.run, Lobby.arrive_by_code]
+claim never uses Lobby.rejoin except [Lobby.run, Lobby.arrive_by_code]
+claim never uses Room.rejoin except [Lobby.rejoin]
 claim never uses Room.leave except [Lobby.run, Room.lose_connection]
 claim never uses Room.lose_connection except [Lobby.disconnect]
 claim never uses Room.take_notices except [Lobby.change_room]

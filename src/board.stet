@@ -1,7 +1,7 @@
 // Draws the huddle for one player, with the names that they use in commands.
 import ./game { Seat }
 import ./hex { Cell, Direction }
-import ./huddle { BirdId, bird_count }
+import ./huddle { BirdId, Shuffle, bird_count }
 import ./view { View }
 import ./weather { Wind, heat_loss, round_count }
 
@@ -27,6 +27,10 @@ pub fn find_bird(seen: View, name: Str) -> BirdId? {
 // The spots around the outside are numbered from 1.
 pub fn find_spot(seen: View, number: Int) -> Cell? {
   if number < 1 { none } else { seen.huddle.rim().get(number - 1) }
+}
+
+fn spot_number(rim: [Cell], cell: Cell) -> Int {
+  1 + (rim.find(cell) else panic("it's on the rim"))
 }
 
 pub fn wind_name(wind: Wind) -> Text { "a {wind.strength.name} from the {wind.from.title}" }
@@ -132,34 +136,35 @@ fn bird_entry(seen: View, bird: BirdId) -> Text {
 pub fn moves(seen: View, bird: BirdId) -> Text {
   name = bird_name(seen, bird)
   if not seen.huddle.can_spare(bird) { return "{name} can't shuffle: the huddle would split." }
-  destinations = seen.huddle.destinations(bird)
-  if destinations.is_empty() { return "{name} can't shuffle: it's hemmed in." }
-
-  var spots = List<(Int, Int)>()
-  for at, cell in seen.huddle.rim() {
-    if not destinations.has(cell) { continue }
-    var after = seen.huddle
-    _ = after.shuffle(bird, cell) catch _ { panic("a bird can reach its destinations") }
-    spots.push((heat_loss(after, cell, seen.forecast[0]), at + 1))
-  }
+  shuffles = seen.huddle.shuffles(bird)
+  if shuffles.is_empty() { return "{name} can't shuffle: it's hemmed in." }
 
   listing = if seen.birds[bird].has_egg {
-    "{name} loses {seen.coming_loss(bird)} where it stands. It would lose{rows_by_loss(spots)}"
+    "{name} loses {seen.coming_loss(bird)} where it stands. It would lose{rows_by_loss(seen, shuffles)}"
   } else {
-    numbers = spots.map(spot => "{spot.1}").join(" ")
+    rim = seen.huddle.rim()
+    numbers = shuffles.map(shuffle => "{spot_number(rim, shuffle.to)}").join(" ")
     "{name} has no egg, and loses nothing anywhere. It can reach these spots:\n  {numbers}"
   }
 
   listing + "\nTo see who else it affects: try {name} SPOT"
 }
 
-// Each spot is a loss and a number. The rows go from the warmest down.
-fn rows_by_loss(take spots: List<(Int, Int)>) -> Text {
-  spots.sort()
+// A spot's number, and what a bird would lose there.
+data Spot { number: Int, loss: Int }
+
+// The rows go from the warmest down.
+fn rows_by_loss(seen: View, shuffles: [Shuffle]) -> Text {
+  rim = seen.huddle.rim()
+  spots = shuffles.map(shuffle => Spot {
+    number: spot_number(rim, shuffle.to),
+    loss: heat_loss(shuffle.after, shuffle.to, seen.forecast[0]),
+  })
+
   var text = ""
-  for equals in spots.chunks_by(spot => spot.0) {
-    loss = "{equals[0].0}".pad_start(4)
-    text.add("\n{loss} at spot {equals.map(spot => "{spot.1}").join(" or ")}")
+  for equals in spots.sorted_by(spot => spot.loss).chunks_by(spot => spot.loss) {
+    loss = "{equals[0].loss}".pad_start(4)
+    text.add("\n{loss} at spot {equals.map(spot => "{spot.number}").join(" or ")}")
   }
 
   text

@@ -1,7 +1,7 @@
 // A computer player. It sees only what a person in its seat would, and looks one round ahead.
 import ./game { Action, Offer, Price }
 import ./hex { Cell }
-import ./huddle { BirdId, Huddle, bird_count }
+import ./huddle { BirdId, Huddle, Shuffle, bird_count }
 import ./score
 import ./view { View }
 import ./weather { heat_loss, round_count }
@@ -27,9 +27,7 @@ pub fn choose(seen: View) -> Action {
     invariant every plan in plans { is_prudent(seen, plan.action) }
     invariant every plan in plans { minds_its_eggs(seen, plan.action) }
 
-    for to in seen.huddle.destinations(bird) {
-      var after = seen.huddle
-      _ = after.shuffle(bird, to) catch _ { panic("a bird can reach its destinations") }
+    for Shuffle { to, after } in seen.huddle.shuffles(bird) {
       if eggs_set_to_last(seen, after) < eggs_now { continue }
       plans.push(Plan { action: :shuffle(bird, to), worry: worry(seen, after) })
     }

@@ -196,6 +196,22 @@ pub fn Huddle.destinations(self, bird: BirdId) -> List<Cell> {
   @rim().filter(cell => routes.any(route => end_of(route) == cell))
 }
 
+// A cell that a bird can shuffle to, and the huddle with it standing there.
+pub data Shuffle { to: Cell, after: Huddle }
+
+// Returns each shuffle that the bird could make, in the rim's order.
+pub fn Huddle.shuffles(self, bird: BirdId) -> List<Shuffle> {
+  claim every each in result {
+    each.after.cells == @cells.with_item_at(bird, each.to) and each.after.drift == @drift
+  }
+
+  @destinations(bird).map(to => {
+    var after = self
+    _ = after.shuffle(bird, to) catch _ { panic("a bird can reach its destinations") }
+    Shuffle { to, after }
+  })
+}
+
 // Walks a bird any distance around the outside, and returns the way that it went.
 pub fn Huddle.shuffle(edit self, bird: BirdId, to: Cell) -> Route fails Blocked {
   claim if fails { identical(self, old self) }

@@ -9,8 +9,8 @@ import ./weather { heat_loss, round_count }
 const usual_loss = 5  // about what a bird loses in a round, over a whole storm
 const warmth_per_fish = 2
 
-// A way to use the turn, and how much the bot would mind the next wind afterward.
-data Plan { action: Action, worry: Int }
+// A way to use the turn, and how the birds would stand if it came off.
+data Plan { action: Action, after: Huddle }
 
 // Call this only when the bot's seat is awaited.
 pub fn choose(seen: View) -> Action {
@@ -22,33 +22,65 @@ pub fn choose(seen: View) -> Action {
   if seen.offer is some(offer) { return answer(seen, offer) }
 
   (worry_now, eggs_now) = (worry(seen, seen.huddle), eggs_set_to_last(seen, seen.huddle))
-  var plans: List<Plan> = [Plan { action: :pass, worry: worry_now }]
-  for bird in seen.flock(seen.seat) {
-    invariant every plan in plans { is_prudent(seen, plan.action) }
-    invariant every plan in plans { minds_its_eggs(seen, plan.action) }
+  var plans = list_plans(seen)
+  plans.retain(plan => eggs_set_to_last(seen, plan.after) >= eggs_now)
+  plans.min_by(plan => expected_worry(seen, plan, worry_now))?.action
+    else panic("passing is always a plan")
+}
 
-    for Shuffle { to, after } in seen.huddle.shuffles(bird) {
-      if eggs_set_to_last(seen, after) < eggs_now { continue }
-      plans.push(Plan { action: :shuffle(bird, to), worry: worry(seen, after) })
+// Of plans that look equally good, the bot takes the first, so passing comes before the rest.
+fn list_plans(seen: View) -> List<Plan> {
+  require seen.birds.size == bird_count and seen.forecast.size > 0 and seen.round < round_count
+  require seen.offer is none
+  claim every plan in result { is_sound(seen, plan) }
+
+  var plans: List<Plan> = [Plan { action: :pass, after: seen.huddle }]
+  for bird in seen.flock(seen.seat) {
+    for Shuffle { to, after } in take seen.huddle.shuffles(bird) {
+      plans.push(Plan { action: :shuffle(bird, to), after })
     }
 
     for other in 0..bird_count {
-      if not seen.huddle.cells[bird].touches(seen.huddle.cells[other]) { continue }
-      is_sure = seen.birds[other].owner == seen.seat
-      if not is_sure and not would_ask(seen, bird) { continue }
-      price = if is_sure { 0 } else { price_limit(seen, bird, other) else continue }
+      price = price_to_offer(seen, bird, other) else continue
       var after = seen.huddle
       after.swap(bird, other)
-      if eggs_set_to_last(seen, after) < eggs_now { continue }
-
-      // Another owner may well refuse, so only a fifth of the gain counts, or half if it's paid.
-      odds = if is_sure { 1 } else if price > 0 { 2 } else { 5 }
-      expected = (worry(seen, after) + (odds - 1) * worry_now) / odds
-      plans.push(Plan { action: :swap(bird, other, price), worry: expected })
+      plans.push(Plan { action: :swap(bird, other, price), after })
     }
   }
 
-  plans.min_by(plan => plan.worry)?.action else panic("passing is always a plan")
+  plans
+}
+
+// Returns none if the bot can't make this swap, or wouldn't ask for it.
+fn price_to_offer(seen: View, mine: BirdId, other: BirdId) -> Price? {
+  if not seen.huddle.cells[mine].touches(seen.huddle.cells[other]) { return none }
+  if is_own(seen, other) { return 0 }
+  if would_ask(seen, mine) { price_limit(seen, mine, other) } else { none }
+}
+
+fn is_own(seen: View, bird: BirdId) -> Bool { seen.birds[bird].owner == seen.seat }
+
+// The average over all the tries that a plan would take, of which the rest change nothing.
+fn expected_worry(seen: View, plan: Plan, worry_now: Int) -> Int {
+  tries = tries_per_success(seen, plan.action)
+  (worry(seen, plan.after) + (tries - 1) * worry_now) / tries
+}
+
+// Another owner may well refuse a swap. The bot counts on one yes in five, or one in two if it
+// pays.
+fn tries_per_success(seen: View, action: Action) -> Int {
+  match action {
+    :swap(_, other, price) if not is_own(seen, other) => if price > 0 { 2 } else { 5 }
+    else => 1
+  }
+}
+
+// The plan keeps the two rules below, as long as the bot's eggs would be no fewer after it.
+spec fn is_sound(seen: View, plan: Plan) -> Bool {
+  is_prudent(seen, plan.action)
+    and if count_lasting(seen, plan.after) >= count_lasting(seen, seen.huddle) {
+      minds_its_eggs(seen, plan.action)
+    }
 }
 
 // In a deal with another player, a bot's egg is made colder only if it's paid, and it never pays

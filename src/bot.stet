@@ -9,6 +9,12 @@ import ./weather { heat_loss, round_count }
 const usual_loss = 5  // about what a bird loses in a round, over a whole storm
 const warmth_per_fish = 2
 
+// These weigh one bird's loss against another's, so it's their ratios that matter.
+const usual_care = 10      // for its own bird with just the warmth that the rest of the storm needs
+const least_care = 2       // so that even its warmest bird isn't left in the wind for nothing
+const most_care = 30       // so that a bird that's all but frozen doesn't outweigh the whole flock
+const care_for_others = 4  // less than usual, since their eggs earn it only the bonus
+
 // A way to use the turn, and how the birds would stand if it came off.
 data Plan { action: Action, after: Huddle }
 
@@ -177,16 +183,19 @@ fn price_limit(seen: View, mine: BirdId, other: BirdId) -> Price? {
 
 fn worth(warmth: Int) -> Int { warmth.ceil_div(warmth_per_fish) }
 
-// Whether the bird would run out before the storm ends, with this loss now and the usual one after.
+// The warmth that the rest of the storm would take, with this loss now and the usual one after.
+fn warmth_needed(seen: View, loss: Int) -> Int {
+  loss + usual_loss * (round_count - seen.round - 1)
+}
+
+// Whether the bird would run out before the storm ends, with this loss now.
 fn is_short(seen: View, bird: BirdId, loss: Int) -> Bool {
-  own_warmth(seen, bird) <= loss + usual_loss * (round_count - seen.round - 1)
+  own_warmth(seen, bird) <= warmth_needed(seen, loss)
 }
 
 fn own_warmth(seen: View, bird: BirdId) -> Int {
   seen.birds[bird].warmth else panic("a player sees their own birds")
 }
-
-fn warmth_needed(seen: View) -> Int { usual_loss * (round_count - seen.round) }
 
 // How many of the bot's own eggs would last this round, if the birds stood this way.
 fn eggs_set_to_last(seen: View, stood: Huddle) -> Int {
@@ -204,6 +213,7 @@ fn eggs_set_to_last(seen: View, stood: Huddle) -> Int {
   count
 }
 
+// How much the bot would mind this round's wind, if the birds stood this way.
 fn worry(seen: View, stood: Huddle) -> Int {
   var total = 0
   for bird, cell in stood.cells {
@@ -213,9 +223,11 @@ fn worry(seen: View, stood: Huddle) -> Int {
   total
 }
 
-// How much each unit of a bird's warmth matters. Other players' eggs matter only for the bonus.
+// How much each unit of a bird's warmth matters. The less that its own bird has to spare, the more
+// the bot cares. Other players' eggs matter only while the bonus is in reach.
 fn care(seen: View, bird: Int) -> Int {
   if not seen.birds[bird].has_egg { return 0 }
-  warmth = seen.birds[bird].warmth else return if score.is_thriving(seen.birds) { 4 } else { 0 }
-  (10 * warmth_needed(seen) / warmth).clamp(2, 30)
+  warmth = seen.birds[bird].warmth
+    else return if score.is_thriving(seen.birds) { care_for_others } else { 0 }
+  (usual_care * warmth_needed(seen, usual_loss) / warmth).clamp(least_care, most_care)
 }

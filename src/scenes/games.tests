@@ -6,6 +6,24 @@ import ../main {
 }
 import ../screens { codes_in, first_spot, flock_line, flocks_revealed, warmth_and_loss }
 
+test "README.md's example gives ann the first turn, and a shuffle that she can try and make"
+    with scenarios {
+  with_server(() => {
+    opening = send("ann", "ann\njoin floe\nbot\nbot\nstart")
+    expect opening.contains("\nThe storm begins. Your birds have the letter A.\n")
+    expect opening.contains("\nRound 1 of 12: a breeze from the ")
+    expect opening.ends_with("""
+        Fish: ann 10, pip-bot 10, tux-bot 10
+      Your turn: move BIRD SPOT, swap BIRD BIRD, or pass. For ideas: moves BIRD
+
+      """)
+
+    shuffle = open_shuffle("ann", "A")
+    expect send("ann", "try {shuffle}").starts_with("If {shuffle[..2]} shuffles to spot ")
+    expect send("ann", "move {shuffle}").starts_with("ann shuffles {shuffle[..2]} ")
+  })
+}
+
 test "one player plays a whole game with bots, and can start another" with scenarios {
   with_server(() => {
     _ = enter("ann")
